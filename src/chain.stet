@@ -1,0 +1,172 @@
+// The bucket chain itself. The clock ticks in milliseconds. In each tick, people who are in place
+// start a job, those without a job walk, and then the jobs whose time is up end.
+import ./plan { Course, Person, Position, Time, max_time }
+
+// A job holds the time at which it ends.
+pub type Activity =
+  | returning  // walking back with empty hands
+  | filling(Int)
+  | carrying
+  | giving(Int)
+  | taking  // lasts as long as the giver's job
+  | pouring(Int)
+
+pub data Worker { person: Person, at: Position, activity: Activity, buckets: Int }
+
+// The worker at `giver` in the lineup passed a bucket to the next one.
+pub data Handover { giver: Size, at: Position, time: Time }
+
+pub type Chain {
+  pub readonly course: Course,
+  pub readonly workers: List<Worker>,  // in order from the source
+  pub readonly now: Time = 0,
+  pub readonly filled: Int = 0,
+  pub readonly emptied: Int = 0,
+  pub readonly handovers: List<Handover> = [],
+}
+  // Nobody passes anybody, or leaves the route.
+  claim every i in 1..@workers.size { @workers[i - 1].at <= @workers[i].at }
+  claim every worker in @workers { worker.at <= @course.length }
+
+  // Nobody holds more than one bucket.
+  claim every worker in @workers {
+    worker.buckets == if worker.activity is :carrying | :giving(_) | :pouring(_) { 1 } else { 0 }
+  }
+
+  // No bucket is lost, and none appears from nowhere.
+  claim @filled == @emptied + @workers.sum(worker => worker.buckets)
+
+  // Buckets are filled at the source, emptied at the far end, and passed between neighbors who
+  // stand at the same spot.
+  claim every worker in @workers {
+    if worker.activity is :filling(_) { worker.at == 0 }
+  }
+  claim every worker in @workers {
+    if worker.activity is :pouring(_) { worker.at == @course.length }
+  }
+  claim every i in 0..@workers.size {
+    if @workers[i].activity is :giving(_) {
+      i + 1 < @workers.size
+        and @workers[i + 1].activity is :taking
+        and @workers[i + 1].at == @workers[i].at
+    }
+  }
+
+// Nobody has a station: everyone starts at the source with empty hands.
+pub fn Chain.new(course: Course, lineup: [Person]) -> Chain {
+  claim result.course == course and result.is_lineup(lineup)
+  claim result.now == 0 and result.filled == 0 and result.emptied == 0
+
+  workers = lineup.map(person => Worker { person, at: 0, activity: :returning, buckets: 0 })
+  Chain { course, workers }
+}
+
+pub spec fn Chain.is_lineup(self, lineup: [Person]) -> Bool {
+  @workers.size == lineup.size and every i in 0..lineup.size { @workers[i].person == lineup[i] }
+}
+
+// Whether this is the same people, in the same order, on the same course.
+spec fn Chain.continues(self, before: Chain) -> Bool {
+  @course == before.course
+    and @workers.size == before.workers.size
+    and every i in 0..@workers.size { @workers[i].person == before.workers[i].person }
+}
+
+pub fn Chain.carried(self) -> Int { @workers.sum(worker => worker.buckets) }
+
+pub fn Chain.run_until(edit self, end: Time) {
+  require @now <= end
+  claim @now == end and @continues(old self)
+
+  while @now < end { @step() }
+}
+
+fn Chain.step(edit self) {
+  require @now < max_time
+  claim @now == old @now + 1 and @continues(old self)
+
+  for i in 0..@workers.size { @start_job(i) }
+
+  // Whoever leads moves first, so that a follower can keep up.
+  for i in reverse 0..@workers.size { @carry(i, 1) }
+  for i in 0..@workers.size { @walk_back(i, 1) }
+  @now += 1
+  for i in 0..@workers.size { @finish_job(i) }
+}
+
+fn Chain.start_job(edit self, i: Size) {
+  require i < @workers.size
+  claim @now == old @now and @continues(old self)
+
+  at = @workers[i].at
+  if @workers[i].activity is :returning and i == 0 and at == 0 {
+    @workers[i].activity = :filling(@now + @course.fill)
+  } else if @workers[i].activity is :carrying {
+    if i + 1 == @workers.size {
+      if at == @course.length { @workers[i].activity = :pouring(@now + @course.pour) }
+    } else if @workers[i + 1].activity is :returning and @workers[i + 1].at == at {
+      @workers[i].activity = :giving(@now + @course.handover)
+      @workers[i + 1].activity = :taking
+    }
+  }
+}
+
+fn Chain.carry(edit self, i: Size, duration: Time) {
+  require i < @workers.size
+  claim @now == old @now and @continues(old self)
+
+  if @workers[i].activity is not :carrying { return }
+  at = @workers[i].at
+  goal = at + @course.stride(@workers[i].person, at, :forward) * duration
+  @workers[i].at = min(goal, @limit_ahead(i))
+}
+
+fn Chain.walk_back(edit self, i: Size, duration: Time) {
+  require i < @workers.size
+  claim @now == old @now and @continues(old self)
+
+  if @workers[i].activity is not :returning { return }
+  at = @workers[i].at
+  goal = at - @course.stride(@workers[i].person, at, :back) * duration
+  @workers[i].at = max(goal, @limit_behind(i))
+}
+
+fn Chain.limit_ahead(self, i: Size) -> Position {
+  if i + 1 < @workers.size { @workers[i + 1].at } else { @course.length }
+}
+
+fn Chain.limit_behind(self, i: Size) -> Position {
+  if i > 0 { @workers[i - 1].at } else { 0 }
+}
+
+fn Chain.finish_job(edit self, i: Size) {
+  require i < @workers.size
+  claim @now == old @now and @continues(old self)
+
+  match @workers[i].activity {
+    :filling(end) if end <= @now => {
+      @workers[i].pick_up()
+      @filled += 1
+    }
+    :giving(end) if end <= @now => {
+      @workers[i].let_go()
+      @workers[i + 1].pick_up()
+      @handovers.push(Handover { giver: i, at: @workers[i].at, time: @now })
+    }
+    :pouring(end) if end <= @now => {
+      @workers[i].let_go()
+      @emptied += 1
+    }
+    else => {}
+  }
+}
+
+fn Worker.pick_up(edit self) {
+  @buckets += 1
+  @activity = :carrying
+}
+
+fn Worker.let_go(edit self) {
+  @buckets -= 1
+  @activity = :returning
+}

@@ -1,0 +1,65 @@
+import ./plan { Stretch }
+import ./samples { meters, walker }
+
+fn run(course: Course, lineup: [Person], time: Time) -> Chain {
+  var chain = Chain(course, lineup)
+  chain.run_until(time)
+  chain
+}
+
+fn last_handover(chain: Chain, giver: Size) -> Position {
+  handover = chain.handovers.last_where(each => each.giver == giver) else panic("there was none")
+  handover.at
+}
+
+fn is_within_a_centimeter(a: Int, b: Int) -> Bool { (a - b).abs() <= meters(1) / 100 }
+
+test "someone alone fills, carries, pours and walks back" {
+  course = Course { length: meters(10), fill: 2000, pour: 3000 }
+  lineup = [walker(1000, 2000)]
+  expect run(course, lineup, 1999).filled == 0
+  expect run(course, lineup, 2000).carried() == 1
+  expect run(course, lineup, 14_999).emptied == 0
+  expect run(course, lineup, 15_000).emptied == 1
+  expect run(course, lineup, 34_999).emptied == 1
+  expect run(course, lineup, 35_000).emptied == 2
+}
+
+test "a slow stretch slows both directions, and the slowest of two counts" {
+  stairs = Stretch { name: "stairs", from: meters(2), to: meters(6), percent: 50 }
+  ice = Stretch { name: "ice", from: meters(4), to: meters(5), percent: 25 }
+  course = Course { length: meters(10), stretches: [ice, stairs], fill: 1000, pour: 1000 }
+  lineup = [walker(1000, 2000)]
+
+  // The way out takes 6 + 3 * 2 + 4 = 16 s, and the way back 8 s.
+  expect run(course, lineup, 43_999).emptied == 1
+  expect run(course, lineup, 44_000).emptied == 2
+}
+
+test "a handover stops both people for its whole time" {
+  course = Course { length: meters(10), fill: 1000, handover: 2000 }
+  lineup = [walker(1000, 1000), walker(1000, 1000)]
+  expect run(course, lineup, 2999).workers.map(worker => worker.buckets) == [1, 0]
+
+  after = run(course, lineup, 3000)
+  expect after.workers.map(worker => (worker.at, worker.buckets)) == [(0, 0), (0, 1)]
+  expect after.handovers == [Handover { giver: 0, at: 0, time: 3000 }]
+}
+
+test "a fast carrier has to follow a slow one" {
+  course = Course { length: meters(100), fill: 1000, handover: 1000 }
+  chain = run(course, [walker(3000, 3000), walker(1000, 1000)], 22_000)
+  expect chain.workers.map(worker => worker.at) == [meters(20), meters(20)]
+}
+
+// Once a chain is in balance, each person's round trip takes the same time. So each one covers a
+// share of the route that's in proportion to 1 / (1 / loaded + 1 / empty): here 1, 2 and 3.
+test "slowest first settles where the theory of bucket brigades says" {
+  lineup = [walker(500, 2000), walker(1000, 4000), walker(1500, 6000)]
+  chain = run(Course { length: meters(12) }, lineup, 200_000)
+  expect is_within_a_centimeter(last_handover(chain, 0), meters(2))
+  expect is_within_a_centimeter(last_handover(chain, 1), meters(6))
+
+  // A round trip takes 5 s, and the first bucket arrives after 8 s.
+  expect chain.emptied == 39
+}

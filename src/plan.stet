@@ -1,0 +1,55 @@
+// What the trainer enters. Everything is a whole number of small units, so that a run is exact and
+// repeats on every machine.
+
+pub const nanometers_per_meter = 1_000_000_000
+pub const max_length = 10_000 * nanometers_per_meter
+pub const max_time = 24 * 60 * 60 * 1000
+
+// Nanometers from the source.
+pub type Position = Int where 0 <= it <= max_length
+pub type Length = Int where nanometers_per_meter <= it <= max_length
+
+// Milliseconds.
+pub type Time = Int where 0 <= it <= max_time
+
+// Millimeters a second.
+pub type Speed = Int where 10 <= it <= 10_000
+pub type Percent = Int where 1 <= it <= 100
+
+// The nanometers that someone covers in one millisecond.
+pub type Stride = Int where 1 <= it <= 10_000_000
+
+pub type Direction = forward | back
+
+pub data Person { name: Text, loaded: Speed, empty: Speed }
+
+// A part of the route on which everyone keeps only `percent` of their speed.
+pub data Stretch { name: Text, from: Position, to: Position, percent: Percent }
+
+// The route, and how long each job on it takes.
+pub data Course {
+  length: Length,
+  stretches: List<Stretch> = [],
+  handover: Time = 0,
+  fill: Time = 0,
+  pour: Time = 0,
+}
+
+// At an edge, what counts is the ground that the person is about to step on.
+fn Stretch.is_underfoot(self, at: Position, direction: Direction) -> Bool {
+  match direction {
+    :forward => @from <= at < @to
+    :back => @from < at <= @to
+  }
+}
+
+// How fast a person goes if nobody is in the way. Where stretches overlap, the slowest one counts.
+pub fn Course.stride(self, person: Person, at: Position, direction: Direction) -> Stride {
+  var percent: Percent = 100
+  for stretch in @stretches {
+    if stretch.is_underfoot(at, direction) { percent = min(percent, stretch.percent) }
+  }
+
+  speed = if direction is :forward { person.loaded } else { person.empty }
+  speed * percent * 10
+}
