@@ -1,6 +1,7 @@
 // The bucket chain itself. The clock ticks in milliseconds. In each tick, people who are in place
 // start a job, those without a job walk, and then the jobs whose time is up end.
-import ./plan { Course, Person, Position, Time, max_time }
+import ./motion
+import ./plan { Course, Person, Position, Time }
 
 // A job holds the time at which it ends.
 pub type Activity =
@@ -23,6 +24,9 @@ pub type Chain {
   pub readonly filled: Int = 0,
   pub readonly emptied: Int = 0,
   pub readonly handovers: List<Handover> = [],
+
+  // The milliseconds, added up over the crew, in which someone couldn't take a full stride.
+  pub readonly held_up: Int = 0,
 }
   // Nobody passes anybody, or leaves the route.
   claim every i in 1..@workers.size { @workers[i - 1].at <= @workers[i].at }
@@ -78,19 +82,29 @@ pub fn Chain.run_until(edit self, end: Time) {
   require @now <= end
   claim @now == end and @continues(old self)
 
-  while @now < end { @step() }
+  while @now < end {
+    @start_jobs()
+    @advance(end)
+  }
 }
 
-fn Chain.step(edit self) {
-  require @now < max_time
-  claim @now == old @now + 1 and @continues(old self)
+fn Chain.start_jobs(edit self) {
+  claim @now == old @now and @continues(old self)
 
   for i in 0..@workers.size { @start_job(i) }
+}
+
+// Takes as many ticks as can be taken at once, up to `end`.
+fn Chain.advance(edit self, end: Time) {
+  require @now < end
+  claim old @now < @now <= end and @continues(old self)
+
+  duration = motion.steady_time(self, end - @now)
 
   // Whoever leads moves first, so that a follower can keep up.
-  for i in reverse 0..@workers.size { @carry(i, 1) }
-  for i in 0..@workers.size { @walk_back(i, 1) }
-  @now += 1
+  for i in reverse 0..@workers.size { @carry(i, duration) }
+  for i in 0..@workers.size { @walk_back(i, duration) }
+  @now += duration
   for i in 0..@workers.size { @finish_job(i) }
 }
 
@@ -119,6 +133,7 @@ fn Chain.carry(edit self, i: Size, duration: Time) {
   at = @workers[i].at
   goal = at + @course.stride(@workers[i].person, at, :forward) * duration
   @workers[i].at = min(goal, @limit_ahead(i))
+  if @workers[i].at != goal { @held_up += duration }
 }
 
 fn Chain.walk_back(edit self, i: Size, duration: Time) {
@@ -129,6 +144,7 @@ fn Chain.walk_back(edit self, i: Size, duration: Time) {
   at = @workers[i].at
   goal = at - @course.stride(@workers[i].person, at, :back) * duration
   @workers[i].at = max(goal, @limit_behind(i))
+  if @workers[i].at != goal { @held_up += duration }
 }
 
 fn Chain.limit_ahead(self, i: Size) -> Position {

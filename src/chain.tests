@@ -50,6 +50,9 @@ test "a fast carrier has to follow a slow one" {
   course = Course { length: meters(100), fill: 1000, handover: 1000 }
   chain = run(course, [walker(3000, 3000), walker(1000, 1000)], 22_000)
   expect chain.workers.map(worker => worker.at) == [meters(20), meters(20)]
+
+  // One waited 1 s for the first bucket, and the other caught up at 3.5 s.
+  expect chain.held_up == 1000 + 18_500
 }
 
 // Once a chain is in balance, each person's round trip takes the same time. So each one covers a

@@ -53,3 +53,16 @@ pub fn Course.stride(self, person: Person, at: Position, direction: Direction) -
   speed = if direction is :forward { person.loaded } else { person.empty }
   speed * percent * 10
 }
+
+// The distance to the next place where the ground changes or the route ends.
+pub fn Course.distance_to_edge(self, at: Position, direction: Direction) -> Int {
+  var nearest: Int = if direction is :forward { @length - at } else { at }
+  for stretch in @stretches {
+    for edge in [stretch.from, stretch.to] {
+      distance = if direction is :forward { edge - at } else { at - edge }
+      if distance > 0 { nearest = min(nearest, distance) }
+    }
+  }
+
+  nearest
+}

@@ -1,0 +1,122 @@
+// Compares the chain with a plain model that takes one tick at a time, and calls none of its code.
+import ./chain { Handover }
+import ./plan { Person, Stretch }
+import ./samples { meters, walker }
+
+// `busy` counts down the ticks that are left of a job.
+data Walker { at: Int = 0, has_bucket: Bool = false, busy: Int = 0 }
+
+data Model {
+  walkers: List<Walker>,
+  filled: Int = 0,
+  emptied: Int = 0,
+  held_up: Int = 0,
+  handovers: List<Handover> = [],
+}
+
+fn Model.start_jobs(edit self, course: Course) {
+  last = @walkers.size - 1
+  for i in 0..=last {
+    me = @walkers[i]
+    if me.busy > 0 { continue }
+    if i == 0 and me.at == 0 and not me.has_bucket { @walkers[i].busy = max(course.fill, 1) }
+    if i == last and me.at == course.length and me.has_bucket {
+      @walkers[i].busy = max(course.pour, 1)
+    }
+
+    if i < last and me.has_bucket and @walkers[i + 1] == (Walker { at: me.at }) {
+      @walkers[i].busy = max(course.handover, 1)
+      @walkers[i + 1].busy = max(course.handover, 1)
+    }
+  }
+}
+
+// The nanometers covered in a tick by someone who is stepping onto the nanometer that starts at
+// `ground`.
+fn model_stride(course: Course, speed: Int, ground: Int) -> Int {
+  slowest = course.stretches.filter(s => s.from <= ground < s.to).map(s => s.percent).min() else 100
+  speed * 1000 * slowest / 100
+}
+
+fn Model.walk(edit self, course: Course, lineup: [Person]) {
+  for i in reverse 0..lineup.size {
+    if @walkers[i].busy > 0 or not @walkers[i].has_bucket { continue }
+    wanted = model_stride(course, lineup[i].loaded, @walkers[i].at)
+    room = (@walkers.get(i + 1)?.at else course.length) - @walkers[i].at
+    @walkers[i].at += min(wanted, room)
+    if room < wanted { @held_up += 1 }
+  }
+
+  for i in 0..lineup.size {
+    if @walkers[i].busy > 0 or @walkers[i].has_bucket { continue }
+    wanted = model_stride(course, lineup[i].empty, @walkers[i].at - 1)
+    room = @walkers[i].at - (@walkers.get(i - 1)?.at else 0)
+    @walkers[i].at -= min(wanted, room)
+    if room < wanted { @held_up += 1 }
+  }
+}
+
+fn Model.finish_jobs(edit self, now: Time) {
+  for i in 0..@walkers.size {
+    if @walkers[i].busy == 0 { continue }
+    @walkers[i].busy -= 1
+    if @walkers[i].busy > 0 { continue }
+    @walkers[i].has_bucket = not @walkers[i].has_bucket
+    if @walkers[i].has_bucket {
+      if i == 0 { @filled += 1 }
+    } else if i == @walkers.size - 1 {
+      @emptied += 1
+    } else {
+      @handovers.push(Handover { giver: i, at: @walkers[i].at, time: now })
+    }
+  }
+}
+
+fn expect_same_as_model(course: Course, lineup: [Person], time: Time) {
+  var model = Model { walkers: lineup.map(_ => Walker {}) }
+  for now in 1..=time {
+    model.start_jobs(course)
+    model.walk(course, lineup)
+    model.finish_jobs(now)
+  }
+
+  var chain = Chain(course, lineup)
+  chain.run_until(time)
+  expect chain.handovers == model.handovers
+  expect chain.workers.map(w => (Int(w.at), w.buckets == 1))
+    == model.walkers.map(w => (w.at, w.has_bucket))
+  expect (chain.filled, chain.emptied, chain.held_up)
+    == (model.filled, model.emptied, model.held_up)
+}
+
+// A short route and brisk walkers fit many trips into a few thousand ticks.
+type Brisk = Int where 1000 <= it <= 10_000
+type Brief = Int where 0 <= it <= 150
+type Decimeter = Int where 0 <= it <= 10
+type Share = Int where 20 <= it <= 100
+type Few<T> = List<T> where it.size <= 5
+
+test "a run is the same as one that's taken tick by tick" (
+  first: (Brisk, Brisk),
+  others: Few<(Brisk, Brisk)>,
+  slow: Few<(Decimeter, Decimeter, Share)>,
+  jobs: (Brief, Brief, Brief),
+) {
+  stretches = slow.map(((a, b, percent)) => Stretch {
+    name: "slow",
+    from: meters(min(a, b)) / 10,
+    to: meters(max(a, b)) / 10,
+    percent,
+  })
+
+  course = Course { length: meters(1), stretches, handover: jobs.0, fill: jobs.1, pour: jobs.2 }
+  lineup = [walker(first.0, first.1)] + others.map(((loaded, empty)) => walker(loaded, empty))
+  expect_same_as_model(course, lineup, 4000)
+}
+
+test "a long run with stairs is the same as one that's taken tick by tick" {
+  stairs = Stretch { name: "stairs", from: meters(12), to: meters(17), percent: 45 }
+  course = Course { length: meters(30), stretches: [stairs], handover: 1500, fill: 3000, pour: 900 }
+  lineup = [walker(1370, 1100), walker(610, 1930), walker(990, 730), walker(830, 1410)]
+  expect_same_as_model(course, lineup, 600_000)
+}
