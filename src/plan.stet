@@ -35,6 +35,16 @@ pub data Course {
   pour: Time = 0,
 }
 
+// People in order from the source.
+pub type Lineup = List<Person>
+
+pub data Plan {
+  course: Course,
+  crew: Lineup,                // in the order that they were entered
+  time: Time,                  // how long each lineup works
+  lineups: List<Lineup> = [],  // the trainer's own ideas
+} where not crew.is_empty(), time > 0
+
 // At an edge, what counts is the ground that the person is about to step on.
 fn Stretch.is_underfoot(self, at: Position, direction: Direction) -> Bool {
   match direction {

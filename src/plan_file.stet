@@ -1,0 +1,155 @@
+// Reads a plan, which has one `word: value` on each line. README.md describes the format.
+import unicode
+import ./plan { Course, Length, Lineup, Person, Plan, Position, Speed, Stretch, Time }
+import ./quantity
+
+// `line` is none if the mistake is something that the plan lacks.
+pub data Mistake { line: Int?, message: Text }
+
+type Word = route | time | handover | fill | pour | slow | person | lineup
+
+data Entry { line: Int, word: Word, value: Str }
+
+fn Entry.mistake(self, message: Str) -> Mistake { Mistake { line: @line, message } }
+
+fn Entry.parts(self) -> List<Str> { @value.split(',').map(part => unicode.trim(part)) }
+
+pub fn parse(text: Str) -> Plan {
+  entries = read_entries(text)
+  length = read_length(required(entries, :route))
+  course = Course {
+    length,
+    stretches: entries
+      .filter(entry => entry.word is :slow)
+      .map(entry => read_stretch(entry, length)),
+    handover: read_time(required(entries, :handover)),
+    fill: if single(entries, :fill) is some(entry) { read_time(entry) } else { 0 },
+    pour: if single(entries, :pour) is some(entry) { read_time(entry) } else { 0 },
+  }
+
+  time = read_run_time(required(entries, :time))
+  crew = read_crew(entries)
+  lineups = entries.filter(entry => entry.word is :lineup).map(entry => read_lineup(entry, crew))
+  Plan { course, crew, time, lineups }
+}
+
+fn read_entries(text: Str) -> List<Entry> {
+  var entries = List<Entry>()
+  for index, line in text.trim_prefix("\u{feff}").lines() {
+    (content, _comment) = line.cut('#')
+    if content.is_blank() { continue }
+    (label, rest) = content.cut(':')
+    (some(word), some(value)) = (Word.from_name(label.trim().lower_ascii()), rest) else {
+      words = Word.all.map(each => "{each.name}:").join(" ")
+      fail Mistake { line: index + 1, message: "a line begins with one of {words}" }
+    }
+
+    entries.push(Entry { line: index + 1, word, value: value.trim() })
+  }
+
+  entries
+}
+
+fn single(entries: [Entry], word: Word) -> Entry? {
+  found = entries.filter(entry => entry.word == word)
+  if found.get(1) is some(second) { fail second.mistake("there's already a {word.name}: line") }
+  found.first()
+}
+
+fn required(entries: [Entry], word: Word) -> Entry { single(entries, word) else fail missing(word) }
+
+fn missing(word: Word) -> Mistake {
+  Mistake { line: none, message: "the plan needs a {word.name}: line" }
+}
+
+fn read_length(entry: Entry) -> Length {
+  if quantity.read_position(entry.value) is some(end) and Length.of(end) is some(length) {
+    return length
+  }
+
+  fail entry.mistake("expected a length from 1 m to 10000 m")
+}
+
+fn read_time(entry: Entry) -> Time {
+  quantity.read_time(entry.value)
+    else fail entry.mistake("expected a time of up to 24 h, such as 1.5 s or 10 min")
+}
+
+fn read_run_time(entry: Entry) -> Time {
+  time = read_time(entry)
+  if time == 0 { fail entry.mistake("the time has to be more than 0 s") }
+  time
+}
+
+fn read_name(entry: Entry, name: Str) -> Text {
+  if name.is_empty() { fail entry.mistake("the name is missing") }
+  if name.chars.any(char => char.is_unsafe_to_print()) {
+    fail entry.mistake("a name can't hold a tab or another control character")
+  }
+
+  name
+}
+
+fn read_stretch(entry: Entry, length: Length) -> Stretch {
+  usage = entry.mistake("expected a line like slow: stairs, 20 m to 28 m, 50%")
+  [name, span, share] = entry.parts() else fail usage
+  (start, some(end)) = span.cut_text("to") else fail usage
+  from = read_place(entry, start, length)
+  to = read_place(entry, end, length)
+  if from >= to { fail entry.mistake("a stretch has to end after it starts") }
+  percent = quantity.read_percent(share) else fail entry.mistake(
+    "expected the share of speed that's kept, a whole number from 1% to 100%"
+  )
+  Stretch { name: read_name(entry, name), from, to, percent }
+}
+
+fn read_place(entry: Entry, text: Str, length: Length) -> Position {
+  if quantity.read_position(text.trim()) is some(at) and at <= length { return at }
+  fail entry.mistake("expected a place on the route, from 0 m to {quantity.distance_text(length)}")
+}
+
+fn read_crew(entries: [Entry]) -> Lineup {
+  var crew = List<Person>(), names = Set<Text>()
+  for entry in entries.filter(each => each.word is :person) {
+    person = read_person(entry)
+    if not names.add(unicode.name_key(person.name)) {
+      fail entry.mistake("there's already someone called {person.name}")
+    }
+
+    crew.push(person)
+  }
+
+  if crew.is_empty() { fail missing(:person) }
+  crew
+}
+
+fn read_person(entry: Entry) -> Person {
+  usage = entry.mistake("expected a line like person: Ana, loaded 0.8 m/s, empty 1.4 m/s")
+  [name, first, second] = entry.parts() else fail usage
+  Person {
+    name: read_name(entry, name),
+    loaded: read_speed(entry, first.strip_prefix("loaded") else fail usage),
+    empty: read_speed(entry, second.strip_prefix("empty") else fail usage),
+  }
+}
+
+fn read_speed(entry: Entry, text: Str) -> Speed {
+  quantity.read_speed(text) else fail entry.mistake("expected a speed from 0.01 m/s to 10 m/s")
+}
+
+fn read_lineup(entry: Entry, crew: [Person]) -> Lineup {
+  var lineup = List<Person>()
+  for part in entry.parts() {
+    name = read_name(entry, part)
+    person = crew.first_where(each => unicode.name_key(each.name) == unicode.name_key(name))
+      else fail entry.mistake("nobody is called {name}")
+    if lineup.has(person) { fail entry.mistake("{person.name} is in this lineup twice") }
+    lineup.push(person)
+  }
+
+  if crew.first_where(person => not lineup.has(person)) is some(absent) {
+    fail entry.mistake("this lineup leaves out {absent.name}")
+  }
+
+  lineup
+}

@@ -1,0 +1,85 @@
+import ./samples { meters }
+
+const smallest = "route: 30 m\ntime: 1 min\nhandover: 2 s\nperson: Ana, loaded 1 m/s, empty 2 m/s\n"
+
+const everything = """
+  # The lines can come in any order.
+  lineup: zoë lee, Ana
+  Route: 30 m   # to the tank
+  slow: stairs, 10 m to 12.5 m, 40%
+  time: 10 min
+  handover: 1.5 s
+  fill: 3 s
+  pour: 2 s
+
+  person: Ana, loaded 0.8 m/s, empty 1.4 m/s
+  person: Zoë Lee, loaded 1m/s, empty 2m/s
+  """
+
+test "every kind of line is read" {
+  ana = Person { name: "Ana", loaded: 800, empty: 1400 }
+  zoe = Person { name: "Zoë Lee", loaded: 1000, empty: 2000 }
+  stairs = Stretch { name: "stairs", from: meters(10), to: meters(25) / 2, percent: 40 }
+  course = Course {
+    length: meters(30),
+    stretches: [stairs],
+    handover: 1500,
+    fill: 3000,
+    pour: 2000,
+  }
+
+  expect parse(everything)
+    == Plan { course, crew: [ana, zoe], time: 600_000, lineups: [[zoe, ana]] }
+}
+
+test "a plan that was saved on Windows reads the same" {
+  expect parse("\u{feff}" + smallest.replace("\n", "\r\n")) == parse(smallest)
+}
+
+test "a wrong line is refused, with its number and the reason" {
+  (line, reason) = each(
+    ("speed: 3", "a line begins with one of route: time:"),
+    ("route 3 m", "a line begins with"),
+    ("route: 3 m", "already a route: line"),
+    ("fill: 3", "expected a time"),
+    ("slow: mud, 3 m, 50%", "expected a line like slow:"),
+    ("slow: mud, 3 m to 31 m, 50%", "from 0 m to 30 m"),
+    ("slow: mud, 3 m to 3 m, 50%", "end after it starts"),
+    ("slow: mud, 3 m to 4 m, 0%", "from 1% to 100%"),
+    ("person: Ben, 1 m/s, 2 m/s", "expected a line like person:"),
+    ("person: Ben, loaded 0 m/s, empty 2 m/s", "expected a speed"),
+    ("person: , loaded 1 m/s, empty 2 m/s", "name is missing"),
+    ("person: B\u{1b}n, loaded 1 m/s, empty 2 m/s", "control character"),
+    ("person: ANA, loaded 1 m/s, empty 2 m/s", "already someone called ANA"),
+    ("lineup: Ana, Ben", "nobody is called Ben"),
+    ("lineup: Ana, ana", "Ana is in this lineup twice"),
+    ("lineup: Ana\nperson: Ben, loaded 1 m/s, empty 2 m/s", "leaves out Ben"),
+  )
+  _ = parse(smallest + line) catch mistake {
+    expect mistake.line == 5
+    expect mistake.message.contains(reason)
+    return
+  }
+
+  expect false
+}
+
+test "a plan needs a route, a time, a handover time and a person" {
+  word = each("route", "time", "handover", "person")
+  _ = parse(smallest.replace(word, "#")) catch mistake {
+    expect mistake == Mistake { line: none, message: "the plan needs a {word}: line" }
+    return
+  }
+
+  expect false
+}
+
+expect parse(smallest.replace("30 m", "0.5 m")) fails Mistake { line: 1, .. }
+expect parse(smallest.replace("1 min", "0 min")) fails Mistake { line: 2, .. }
+
+test "a damaged plan is read or refused, and never panics" (position: u16, new_byte: u8?) {
+  var bytes = copy everything.bytes
+  index = Int(position) % bytes.size
+  if new_byte is some(byte) { bytes[index] = byte } else { bytes.truncate(index) }
+  _ = parse(bytes.utf8_lossy()) catch _ { return }
+}
