@@ -1,0 +1,35 @@
+import ./plan { Course, Person }
+import ./samples { meters, walker }
+
+// One handover a second, from 0 s.
+fn judge_places(places: [Position]) -> Point {
+  judge(List.filled_by(places.size, i => Handover { giver: 0, at: places[i], time: i * 1000 }), 10)
+}
+
+expect judge_places([50, 50, 50, 50]) == :too_few
+expect judge_places([50, 50, 50, 50, 50]) == :settled(50, 0)
+expect judge_places([0, 90, 45, 55, 48, 51, 50]) == :settled(50, 2000)
+expect judge_places([0, 90, 44, 55, 48, 51, 50]) == :moving(44, 55)
+
+test "a brief calm at the end of a long run isn't settling" {
+  swings = List.filled_by(35, i => Position(i % 2 * 100))
+  expect judge_places(swings + [50, 50, 50, 50, 50]) == :moving(0, 100)
+}
+
+expect balance([:settled(5, 7000), :settled(9, 3000)]) == :settled(7000)
+expect balance([:settled(5, 7000), :moving(6, 90)]) == :unsettled
+expect balance([:moving(6, 90), :too_few]) == :too_short
+
+fn points_after_an_hour(lineup: [Person]) -> List<Point> {
+  var chain = Chain(Course { length: meters(30), handover: 1000 }, lineup)
+  chain.run_until(3_600_000)
+  points(chain)
+}
+
+test "two people settle with the slower one first, and not with the faster one first" {
+  (slow, fast) = (walker(800, 2000), walker(1000, 2000))
+  expect balance(points_after_an_hour([slow, fast])) is :settled(_)
+  expect balance(points_after_an_hour([fast, slow])) == :unsettled
+}
+
+expect balance(points_after_an_hour([walker(800, 2000)])) == :alone
