@@ -1,0 +1,57 @@
+// Chooses which lineups to try.
+import ./plan { Lineup, Person, Plan }
+
+// Six people have 720 orders, and each person more multiplies that.
+const largest_crew_for_every_order = 6
+
+pub table Idea  | label: Str {
+  slowest_first | "slowest first"
+  fastest_first | "fastest first"
+  as_entered    | "as entered"
+  own           | "your lineup"
+}
+
+// A lineup has no ideas if it's only there to complete the search.
+pub data Candidate { lineup: Lineup, ideas: List<Idea> }
+
+pub fn tries_every_order(plan: Plan) -> Bool { plan.crew.size <= largest_crew_for_every_order }
+
+// Each lineup comes once, with every idea that led to it.
+pub fn candidates(plan: Plan) -> List<Candidate> {
+  slowest_first = plan.crew.sorted_by(person => (person.loaded, person.empty))
+  var ideas = Map<Lineup, List<Idea>>()
+  ideas.get_or_insert(slowest_first, []).push(:slowest_first)
+  ideas.get_or_insert(slowest_first.reversed(), []).push(:fastest_first)
+  ideas.get_or_insert(plan.crew, []).push(:as_entered)
+  for lineup in plan.lineups { ideas.get_or_insert(lineup, []).push_unique(:own) }
+
+  others = if tries_every_order(plan) {
+    every_order(slowest_first)
+  } else {
+    neighbor_swaps(slowest_first)
+  }
+
+  for lineup in others {
+    if not ideas.has(lineup) { ideas[lineup] = [] }
+  }
+
+  ideas.map((lineup, its_ideas) => Candidate { lineup, ideas: its_ideas })
+}
+
+fn every_order(people: [Person]) -> List<Lineup> {
+  if people.is_empty() { return [[]] }
+  var orders = List<Lineup>()
+  for i, first in people {
+    for rest in every_order(people[..i] + people[i + 1..]) { orders.push([first] + rest) }
+  }
+
+  orders
+}
+
+fn neighbor_swaps(lineup: Lineup) -> List<Lineup> {
+  List.filled_by(lineup.size - 1, i => {
+    var swapped = copy lineup
+    swapped.swap(i, i + 1)
+    swapped
+  })
+}
