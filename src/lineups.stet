@@ -4,11 +4,12 @@ import ./plan { Lineup, Person, Plan }
 // Six people have 720 orders, and each person more multiplies that.
 const largest_crew_for_every_order = 6
 
-pub table Idea  | label: Str {
-  slowest_first | "slowest first"
-  fastest_first | "fastest first"
-  as_entered    | "as entered"
-  own           | "your lineup"
+pub table Idea        | label: Str {
+  slowest_first       | "slowest first"
+  fastest_first       | "fastest first"
+  most_burdened_first | "most burdened first"
+  as_entered          | "as entered"
+  own                 | "your lineup"
 }
 
 // A lineup has no ideas if it's only there to complete the search.
@@ -22,6 +23,8 @@ pub fn candidates(plan: Plan) -> List<Candidate> {
   var ideas = Map<Lineup, List<Idea>>()
   ideas.get_or_insert(slowest_first, []).push(:slowest_first)
   ideas.get_or_insert(slowest_first.reversed(), []).push(:fastest_first)
+  ideas.get_or_insert(slowest_first.sorted_by(person => -burden(person)), [])
+    .push(:most_burdened_first)
   ideas.get_or_insert(plan.crew, []).push(:as_entered)
   for lineup in plan.lineups { ideas.get_or_insert(lineup, []).push_unique(:own) }
 
@@ -37,6 +40,11 @@ pub fn candidates(plan: Plan) -> List<Candidate> {
 
   ideas.map((lineup, its_ideas) => Candidate { lineup, ideas: its_ideas })
 }
+
+// The time that a bucket adds to someone's walk, per unit of distance. The theory of bucket
+// brigades says that a chain balances itself if this falls from each person to the next. That's
+// slowest first if everyone walks back equally fast, but can be quite another order if they don't.
+fn burden(person: Person) -> F64 { 1.0 / F64(person.loaded) - 1.0 / F64(person.empty) }
 
 fn every_order(people: [Person]) -> List<Lineup> {
   if people.is_empty() { return [[]] }

@@ -12,8 +12,9 @@ test "the named lineups come first, and one that has two names comes once" {
   expect found[0] == Candidate { lineup: [slow, middle, fast], ideas: [:slowest_first] }
   expect found[1]
     == Candidate { lineup: [fast, middle, slow], ideas: [:fastest_first, :as_entered] }
-  expect found[2] == Candidate { lineup: own, ideas: [:own] }
-  expect found[3..].all(candidate => candidate.ideas.is_empty())
+  expect found[2] == Candidate { lineup: [slow, fast, middle], ideas: [:most_burdened_first] }
+  expect found[3] == Candidate { lineup: own, ideas: [:own] }
+  expect found[4..].all(candidate => candidate.ideas.is_empty())
 }
 
 test "a small crew tries every order, and a larger one swaps each pair of neighbors" {
