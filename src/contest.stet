@@ -63,3 +63,8 @@ pub fn Contest.recommended(self) -> read Trial {
 
   @trials[0]
 }
+
+// The recommended lineup, and then those that have a name, best first.
+pub fn Contest.highlights(self) -> List<Trial> {
+  [@recommended()] + @trials[1..].filter(trial => not trial.candidate.ideas.is_empty())
+}

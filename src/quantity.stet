@@ -37,6 +37,18 @@ fn plain(count: Int) -> Text { Thousandths.units(count).text().without_trailing_
 // A distance as it was entered.
 pub fn distance_text(at: Position) -> Text { "{plain(at / nanometers_per_millimeter)} m" }
 
+// A distance that was measured, to a tenth of a meter.
+pub fn rounded_distance_text(at: Position) -> Text {
+  "{(F64(at) / F64(nanometers_per_meter)).to_fixed(1)} m"
+}
+
+// A stopwatch's reading, such as 4:05, in whole seconds.
+pub fn clock_text(time: Time) -> Text {
+  seconds = time / 1000
+  if seconds < 3600 { return "{seconds / 60}:{(seconds % 60).zero_pad(2)}" }
+  "{seconds / 3600}:{(seconds / 60 % 60).zero_pad(2)}:{(seconds % 60).zero_pad(2)}"
+}
+
 pub fn time_text(time: Time) -> Text {
   if time > 0 and time % 3_600_000 == 0 { return "{time / 3_600_000} h" }
   if time > 0 and time % 60_000 == 0 { return "{time / 60_000} min" }
@@ -52,6 +64,7 @@ expect read_percent(each("0%", "101%", "0.5")) is none
 expect read_time(each("5400 s", "90min", "1.5 h")) == 5_400_000
 expect read_time(each("10", "10 m", "5 ms", "25 h", "-1 s", "9000000000000000 h")) is none
 expect time_text(90_500) == "90.5 s"
+expect clock_text(245_999) == "4:05" and clock_text(3_723_000) == "1:02:03"
 
 test "a time reads back as it was written" (time: Time) {
   expect read_time(time_text(time)) == time

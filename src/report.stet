@@ -1,0 +1,89 @@
+// Words the results of a contest.
+import unicode
+import ./contest { Contest, Trial }
+import ./lineups
+import ./plan { Plan }
+import ./quantity { clock_text, distance_text, rounded_distance_text, time_text }
+import ./settling { Point }
+
+pub fn text(plan: Plan, contest: Contest, lists_all: Bool) -> Text {
+  best = contest.recommended()
+  sections: List<Text> = [
+    "{summary(plan, contest)}\nEach lineup is listed from the source to the far end.\n",
+    comparison(if lists_all { contest.trials } else { contest.highlights() }),
+    recommendation(contest),
+  ]
+  if best.points.is_empty() {
+    sections.join("\n")
+  } else {
+    (sections + [handover_points(best)]).join("\n")
+  }
+}
+
+pub fn summary(plan: Plan, contest: Contest) -> Text {
+  people = plan.crew.size.with_noun("person", "people")
+  tried = contest.trials.size.with_noun("lineup", "lineups")
+  scope = if lineups.tries_every_order(plan) { "every order" } else { "not every order" }
+  "{people} on {distance_text(plan.course.length)} for {time_text(plan.time)}. Tried {tried} ({scope})."
+}
+
+pub fn names(trial: Trial) -> Text { trial.candidate.lineup.map(person => person.name).join(", ") }
+
+pub fn ideas(trial: Trial) -> Text { trial.candidate.ideas.map(idea => idea.label).join(", ") }
+
+pub fn balance(trial: Trial) -> Text {
+  match trial.balance() {
+    :alone => "no handovers"
+    :too_short => "too few to tell"
+    :settled(since) => "settled by {clock_text(since)}"
+    :unsettled => "still moving"
+  }
+}
+
+// The share of the crew's time in which someone was slowed or stopped by a neighbor.
+pub fn held_up(trial: Trial) -> Text {
+  share = F64(trial.held_up) / F64(trial.time * trial.candidate.lineup.size)
+  "{(100.0 * share).to_fixed(0)}%"
+}
+
+fn comparison(trials: [Trial]) -> Text {
+  var rows: List<List<Text>> = [["Lineup", "Delivered", "Held up", "Handover points"]]
+  for trial in trials {
+    rows.push([names(trial), "{trial.delivered}", held_up(trial), balance(trial), ideas(trial)])
+  }
+
+  unicode.format_table(rows, [:left, :right, :right])
+}
+
+fn recommendation(contest: Contest) -> Text {
+  best = contest.recommended()
+  var lines = "Recommended: {names(best)}\n"
+  lines.add("{best.filled} filled = {best.delivered} emptied + {best.carried} being carried\n")
+  ties = contest.trials[1..].count(trial => trial.delivered == best.delivered)
+  if best.delivered == 0 {
+    lines.add("No lineup delivered a bucket, so this says little. Try a longer time.\n")
+  } else if ties > 0 {
+    lines.add("{ties.with_noun("other lineup", "other lineups")} delivered as many.\n")
+  }
+
+  lines
+}
+
+fn handover_points(trial: Trial) -> Text {
+  lineup = trial.candidate.lineup
+  var rows = List<List<Text>>()
+  for i, point in trial.points {
+    rows.push(["{lineup[i].name} to {lineup[i + 1].name}", point_text(point)])
+  }
+
+  unicode.format_table(rows, [])
+}
+
+fn point_text(point: Point) -> Text {
+  match point {
+    :too_few => "too few handovers to tell"
+    :settled(at, since) => "settled at {rounded_distance_text(at)} by {clock_text(since)}"
+    :moving(low, high) =>
+      "still moving between {rounded_distance_text(low)} and {rounded_distance_text(high)}"
+  }
+}
