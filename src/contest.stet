@@ -19,8 +19,9 @@ pub type Trial {
 
 pub fn Trial.balance(self) -> Balance { settling.balance(@points) }
 
-// Lower is better. Among lineups that delivered as many, one that settles goes first.
-fn Trial.rank(self) -> (Int, Bool) { (-@delivered, @balance() is not :settled(_)) }
+// Lower is better. Among lineups that delivered as many, one that settles goes first, and then the
+// one whose people get in each other's way least.
+fn Trial.rank(self) -> (Int, Bool, Int) { (-@delivered, @balance() is not :settled(_), @held_up) }
 
 fn run_trial(plan: Plan, candidate: Candidate) -> Trial {
   claim result.candidate == candidate and result.time == plan.time

@@ -28,7 +28,7 @@ test "someone who is quick with empty hands can belong first, though they're not
   expect contest.recommended().candidate.lineup == [sprinter, plodder]
 }
 
-fn trial_with(delivered: Int, point: Point) -> Trial {
+fn trial_with(delivered: Int, point: Point, held_up: Int = 0) -> Trial {
   candidate = Candidate { lineup: [walker(500, 500), walker(900, 900)], ideas: [] }
   Trial {
     candidate,
@@ -36,7 +36,7 @@ fn trial_with(delivered: Int, point: Point) -> Trial {
     filled: delivered,
     delivered,
     carried: 0,
-    held_up: 0,
+    held_up,
     points: [point],
   }
 }
@@ -46,9 +46,15 @@ test "settling breaks a tie, but never outweighs a bucket" {
   expect trial_with(8, :moving(0, 9)).rank() < trial_with(7, :settled(5, 0)).rank()
 }
 
-test "when nothing is delivered, the first candidate stays first" {
+test "being held up less breaks a tie, but never outweighs settling" {
+  expect trial_with(7, :settled(5, 0), 10).rank() < trial_with(7, :settled(5, 0), 20).rank()
+  expect trial_with(7, :settled(5, 0), 20).rank() < trial_with(7, :moving(0, 9), 10).rank()
+}
+
+test "when nothing tells them apart, the first candidate stays first" {
   (slow, fast) = (walker(500, 2000), walker(1500, 2000))
-  contest = contest_of(Course { length: meters(30) }, 1000, [[fast, slow], [slow, fast]])
+  contest =
+    contest_of(Course { length: meters(30), fill: 2000 }, 1000, [[fast, slow], [slow, fast]])
   expect contest.trials.map(trial => trial.delivered) == [0, 0]
   expect contest.recommended().candidate.lineup == [fast, slow]
 }
