@@ -1,23 +1,32 @@
-// The command: reads a plan, and prints how its lineups compare.
+// The command: reads a plan, prints how its lineups compare, and saves the picture.
 import cli
 import io
 import system
 import ./contest { Contest }
 import ./lineups
+import ./picture
 import ./plan { Plan }
 import ./plan_file
 import ./report
 
-// Compares lineups for a bucket chain.
+const default_out = "bucket-chain.svg"
+
+type Minutes = Int where 1 <= it <= 24 * 60
+
+// Compares lineups for a bucket chain, and draws them at work.
 data Options {
   plan: cli.File,
-  all: Bool,  // list every lineup that was tried
+  out: cli.File?,      // where to save the picture, in place of bucket-chain.svg
+  show: Minutes = 20,  // the picture shows at most this much of the run
+  all: Bool,           // list every lineup that was tried
 }
 
-Options is cli.Cli { plan as "PLAN" }
+Options is cli.Cli {
+  plan as "PLAN", out as "-o --out FILE", show as "--show MINUTES"
+}
 
 // Each case holds the message for the user.
-type Failure = bad_plan(Text) | read_failed(Text) | write_failed(Text)
+type Failure = bad_plan(Text) | read_failed(Text) | out_is_plan | write_failed(Text)
 
 fn read_plan(file: cli.File) -> Plan {
   text = io.read_text(file.path()) catch e { fail Failure.read_failed("{e}") }
@@ -29,8 +38,16 @@ fn read_plan(file: cli.File) -> Plan {
 
 fn run(options: Options) {
   plan = read_plan(options.plan)
+  out: Path = if options.out is some(file) { file.path() } else { default_out }
+  is_plan = io.is_same_file(options.plan.path(), out) catch e { fail Failure.write_failed("{e}") }
+  if is_plan { fail Failure.out_is_plan }
+
   contest = Contest(plan, lineups.candidates(plan))
-  io.with_stdout(add => add(report.text(plan, contest, options.all))) catch e {
+  svg = picture.svg(plan, contest, min(plan.time, options.show * 60_000))
+  io.save_or_print(out, add => add(svg)) catch e { fail Failure.write_failed("{e}") }
+
+  saved = "\nSaved the picture as {options.out?.text() else default_out}\n"
+  io.with_stdout(add => add(report.text(plan, contest, options.all) + saved)) catch e {
     fail Failure.write_failed("the report is incomplete: {e.text()}")
   }
 }
@@ -45,6 +62,7 @@ fn main() -> u8 {
     return match failure {
       :bad_plan(message) => report_error(1, message)
       :read_failed(message) => report_error(2, message)
+      :out_is_plan => report_error(2, "the picture would overwrite the plan")
       :write_failed(message) => report_error(3, message)
     }
   }

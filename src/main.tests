@@ -1,5 +1,5 @@
 // These tests run the real main on a simulated machine.
-import server/scenarios { CommandResult, run_command, write_file }
+import server/scenarios { CommandResult, read_file, run_command, write_file }
 
 const stairs: [u8] = embed "../examples/stairs.txt"
 
@@ -29,6 +29,8 @@ test "the example's report" with scenarios {
     Ben to Dev   settled at 4.9 m by 5:35
     Dev to Ana   settled at 12.2 m by 5:12
     Ana to Cleo  settled at 17.8 m by 6:11
+
+    Saved the picture as bucket-chain.svg
     """
   with_plan(stairs, () => {
     expect run_command("plan") == CommandResult { stdout: expected + "\n" }
@@ -51,7 +53,7 @@ test "someone alone has no handovers" with scenarios {
   with_plan(solo, () => {
     report = run_command("plan").stdout
     expect report.contains("no handovers")
-    expect report.ends_with("Recommended: Ana\n4 filled = 4 emptied + 0 being carried\n")
+    expect report.contains("Recommended: Ana\n4 filled = 4 emptied + 0 being carried\n")
   })
 }
 
@@ -68,5 +70,45 @@ test "a mistake in the plan exits with 1, and a missing plan with 2" with scenar
     expect run_command("x")
       == CommandResult { exit_code: 2, stderr: "bucket-chain: \"x\": no such file or folder\n" }
     expect run_command("").exit_code == 2
+  })
+}
+
+test "the picture has a lane for each row of the report" with scenarios {
+  with_plan(stairs, () => {
+    expect run_command("plan -o chain.svg").stdout.ends_with("Saved the picture as chain.svg\n")
+    svg = read_file("chain.svg") else panic("it was saved")
+    expect svg.count(" delivered in 10 min") == 3
+    expect svg.contains("Recommended: </tspan>Ben, Dev, Ana, Cleo<")
+      and svg.contains(">36 delivered")
+    expect read_file("bucket-chain.svg") is none
+  })
+}
+
+test "--show shortens the picture, and not the contest" with scenarios {
+  with_plan(stairs, () => {
+    expect run_command("plan") == run_command("plan --show 2")
+    svg = read_file("bucket-chain.svg") else panic("it was saved")
+    expect svg.contains("The first 2 min is shown.") and svg.contains(">36 delivered in 10 min")
+  })
+}
+
+test "a name can't become markup" with scenarios {
+  with_plan(solo.replace("Ana", "<b>&"), () => {
+    expect run_command("plan").exit_code == 0
+    svg = read_file("bucket-chain.svg") else panic("it was saved")
+    expect svg.contains("&lt;b&gt;&amp;") and not svg.contains("<b>")
+  })
+}
+
+test "the picture never overwrites the plan, and one that can't be saved exits with 3"
+    with scenarios {
+  with_plan(solo, () => {
+    expect run_command("plan -o plan") == CommandResult {
+      exit_code: 2,
+      stderr: "bucket-chain: the picture would overwrite the plan\n",
+    }
+
+    expect read_file("plan") == solo
+    expect run_command("plan -o no/such/folder.svg").exit_code == 3
   })
 }

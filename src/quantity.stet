@@ -42,6 +42,8 @@ pub fn rounded_distance_text(at: Position) -> Text {
   "{(F64(at) / F64(nanometers_per_meter)).to_fixed(1)} m"
 }
 
+pub fn speed_text(speed: Speed) -> Text { "{plain(speed)} m/s" }
+
 // A stopwatch's reading, such as 4:05, in whole seconds.
 pub fn clock_text(time: Time) -> Text {
   seconds = time / 1000

@@ -1,0 +1,41 @@
+// Where things go in the picture, in pixels, and their colors.
+import ./plan { Course, Person, Position }
+
+pub const width = 1000
+pub const margin = 24
+
+pub const route_left = 120.0
+pub const route_width = 760.0
+
+// These are measured from the top of a lane, which shows one lineup.
+pub const ground = 138
+pub const chart_top = 158
+pub const chart_height = 130
+pub const lane_height = 318
+
+const palette: List<Text> = [
+  "#d1495b", "#2a9d8f", "#7b52ab", "#d98a00", "#3d5a80",
+  "#5c8a1e", "#c2529f", "#8c5a3c", "#0096c7", "#6b7280",
+]
+
+// A person keeps their color in every lineup.
+pub fn color(crew: [Person], person: Person) -> Str {
+  palette[(crew.find(person) else panic("a lineup is made from the crew")) % palette.size]
+}
+
+pub fn x_of(course: Course, at: Position) -> F64 {
+  route_left + route_width * F64(at) / F64(course.length)
+}
+
+pub fn pixels(value: F64) -> Text { value.to_fixed(1).without_trailing_zeros() }
+
+// The multiples from 0 to `end` of the first step that needs no more than `most_gaps`.
+pub fn ticks(end: Int, steps: [Int], most_gaps: Int) -> List<Int> {
+  step =
+    steps.first_where(each => each * most_gaps >= end) else panic("the last step is large enough")
+  List.filled_by(end / step + 1, i => i * step)
+}
+
+expect ticks(30, [1, 2, 5, 10], 10) == [0, 5, 10, 15, 20, 25, 30]
+expect ticks(7, [1, 2, 5, 10], 4) == [0, 2, 4, 6]
+expect pixels(120.0) == "120" and pixels(0.26) == "0.3"
