@@ -82,23 +82,15 @@ pub fn Chain.run_until(edit self, end: Time) {
   require @now <= end
   claim @now == end and @continues(old self)
 
-  while @now < end {
-    @start_jobs()
-    @advance(end)
-  }
+  while @now < end { @step(end) }
 }
 
-fn Chain.start_jobs(edit self) {
-  claim @now == old @now and @continues(old self)
-
-  for i in 0..@workers.size { @start_job(i) }
-}
-
-// Takes as many ticks as can be taken at once, up to `end`.
-fn Chain.advance(edit self, end: Time) {
+// Takes as many ticks as can be taken at once, up to `end`. Everyone keeps one speed throughout.
+pub fn Chain.step(edit self, end: Time) {
   require @now < end
   claim old @now < @now <= end and @continues(old self)
 
+  for i in 0..@workers.size { @start_job(i) }
   duration = motion.steady_time(self, end - @now)
 
   // Whoever leads moves first, so that a follower can keep up.

@@ -1,0 +1,71 @@
+// Records a run as tracks that an animation can play.
+import ./chain { Chain, Handover }
+import ./layout { route_left, route_width }
+import ./plan { Course, Person, Time }
+import ./track { Glide, Steps }
+
+// The room that a figure needs, in pixels, if the crew is small enough for everyone to have it.
+const figure_width = 26.0
+
+pub data Actor {
+  person: Person,
+  x: Glide,
+  buckets: Steps = Steps(0),
+  is_walking: Steps = Steps(0),  // 1 or 0
+}
+
+pub data Film {
+  actors: List<Actor>,
+  filled: Steps = Steps(0),
+  emptied: Steps = Steps(0),
+  carried: Steps = Steps(0),
+  handovers: List<Handover> = [],
+}
+
+pub fn record(course: Course, lineup: [Person], end: Time) -> Film {
+  var chain = Chain(course, lineup)
+  start = figure_places(chain)
+  var film = Film {
+    actors: List.filled_by(lineup.size, i => Actor { person: lineup[i], x: Glide(start[i]) }),
+  }
+
+  while chain.now < end {
+    (then, were_at) = (chain.now, chain.workers.map(worker => worker.at))
+    chain.step(end)
+    places = figure_places(chain)
+    for i, worker in chain.workers {
+      edit actor = film.actors[i]
+      actor.x.move_to(chain.now, places[i])
+      actor.buckets.set(chain.now, worker.buckets)
+      actor.is_walking.set(then, if worker.at == were_at[i] { 0 } else { 1 })
+    }
+
+    film.filled.set(chain.now, chain.filled)
+    film.emptied.set(chain.now, chain.emptied)
+    film.carried.set(chain.now, chain.carried())
+  }
+
+  film.handovers = chain.handovers
+  film
+}
+
+fn figure_places(chain: Chain) -> List<F64> {
+  gap = min(figure_width, route_width / 2.0 / F64(chain.workers.size))
+  spread(chain.workers.map(worker => layout.x_of(chain.course, worker.at)), gap)
+}
+
+// People who meet are at one point of the route, so their figures are moved `gap` apart, to stand
+// on either side of it. Each place is the average of pushing the crowd right and pushing it left.
+fn spread(places: [F64], gap: F64) -> List<F64> {
+  count = places.size
+  var right = copy places, left = copy places
+  for i in 1..count { right[i] = max(right[i], right[i - 1] + gap) }
+  for i in reverse 1..count { left[i - 1] = min(left[i - 1], left[i] - gap) }
+
+  // A crowd at either end has to stay clear of the tap and the tank.
+  List.filled_by(count, i => {
+    lowest = route_left + gap * F64(i)
+    highest = route_left + route_width - gap * F64(count - 1 - i)
+    ((left[i] + right[i]) / 2.0).clamp(lowest, highest)
+  })
+}

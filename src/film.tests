@@ -1,0 +1,53 @@
+import ./plan { Stretch }
+import ./samples { meters, walker }
+
+expect spread([200.0, 400.0, 400.0, 700.0], 20.0) == [200.0, 390.0, 410.0, 700.0]
+expect spread([120.0, 120.0, 880.0, 880.0], 20.0) == [120.0, 140.0, 860.0, 880.0]
+
+// These two play a track as a browser does.
+fn Steps.at(self, time: Time) -> Int {
+  key = @keys.last_where(each => each.0 <= time) else panic("a track starts at 0")
+  key.1
+}
+
+fn Glide.at(self, time: Time) -> F64 {
+  next = @keys.find_where(key => key.0 >= time) else panic("a track lasts to the end")
+  if next == 0 { return @keys[0].1 }
+  (from, to) = (@keys[next - 1], @keys[next])
+  from.1 + (to.1 - from.1) * F64(time - from.0) / F64(to.0 - from.0)
+}
+
+type Walk = Int where 300 <= it <= 3000
+type Crew = List<(Walk, Walk)> where 1 <= it.size <= 6
+
+test "at any moment, the film shows the chain's counts, and its people in order" (crew: Crew) {
+  stairs = Stretch { name: "stairs", from: meters(4), to: meters(6), percent: 50 }
+  course = Course { length: meters(12), stretches: [stairs], handover: 700, fill: 900, pour: 400 }
+  lineup = crew.map(((loaded, empty)) => walker(loaded, empty))
+  film = record(course, lineup, 60_000)
+
+  var chain = Chain(course, lineup)
+  for time in 0..=60_000 by 500 {
+    chain.run_until(time)
+    expect (film.filled.at(time), film.emptied.at(time)) == (chain.filled, chain.emptied)
+    expect film.carried.at(time) == chain.filled - chain.emptied
+    for i, actor in film.actors {
+      expect actor.buckets.at(time) == chain.workers[i].buckets
+      if i > 0 {
+        expect actor.x.at(time) - film.actors[i - 1].x.at(time) >= figure_width - 0.11
+      }
+
+      // At worst, a figure has made room for everyone else.
+      true_place = layout.x_of(course, chain.workers[i].at)
+      expect (actor.x.at(time) - true_place).abs() <= figure_width * F64(lineup.size - 1) + 0.06
+    }
+  }
+
+  expect film.handovers == chain.handovers
+}
+
+test "a figure's legs only move while it walks" {
+  film = record(Course { length: meters(10), fill: 2000, pour: 3000 }, [walker(1000, 2000)], 21_000)
+  expect film.actors[0].is_walking.keys
+    == [(0, 0), (2000, 1), (12_000, 0), (15_000, 1), (20_000, 0)]
+}
