@@ -5,3 +5,4 @@ limits src/main.stet
   may read args
   may edit $--out, bucket-chain.svg
   only src/main may use files
+  only src/animation may use markup.any_html

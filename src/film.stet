@@ -45,6 +45,7 @@ pub fn record(course: Course, lineup: [Person], end: Time) -> Film {
     film.carried.set(chain.now, chain.carried())
   }
 
+  for edit actor in film.actors { actor.is_walking.set(end, 0) }
   film.handovers = chain.handovers
   film
 }

@@ -2,6 +2,7 @@
 import cli
 import io
 import system
+import ./animation { Playback }
 import ./contest { Contest }
 import ./lineups
 import ./picture
@@ -12,12 +13,14 @@ import ./report
 const default_out = "bucket-chain.svg"
 
 type Minutes = Int where 1 <= it <= 24 * 60
+type Factor = Int where 1 <= it <= 10_000
 
 // Compares lineups for a bucket chain, and draws them at work.
 data Options {
   plan: cli.File,
   out: cli.File?,      // where to save the picture, in place of bucket-chain.svg
   show: Minutes = 20,  // the picture shows at most this much of the run
+  speed: Factor = 6,   // how many times faster than life it plays
   all: Bool,           // list every lineup that was tried
 }
 
@@ -43,7 +46,8 @@ fn run(options: Options) {
   if is_plan { fail Failure.out_is_plan }
 
   contest = Contest(plan, lineups.candidates(plan))
-  svg = picture.svg(plan, contest, min(plan.time, options.show * 60_000))
+  playback = Playback { shown: min(plan.time, options.show * 60_000), speed: options.speed }
+  svg = picture.svg(plan, contest, playback)
   io.save_or_print(out, add => add(svg)) catch e { fail Failure.write_failed("{e}") }
 
   saved = "\nSaved the picture as {options.out?.text() else default_out}\n"

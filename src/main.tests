@@ -88,7 +88,7 @@ test "--show shortens the picture, and not the contest" with scenarios {
   with_plan(stairs, () => {
     expect run_command("plan") == run_command("plan --show 2")
     svg = read_file("bucket-chain.svg") else panic("it was saved")
-    expect svg.contains("The first 2 min is shown.") and svg.contains(">36 delivered in 10 min")
+    expect svg.contains("The first 2 min is shown") and svg.contains(">36 delivered in 10 min")
   })
 }
 
@@ -110,5 +110,15 @@ test "the picture never overwrites the plan, and one that can't be saved exits w
 
     expect read_file("plan") == solo
     expect run_command("plan -o no/such/folder.svg").exit_code == 3
+  })
+}
+
+test "everything that moves shares one loop, whose length --speed sets" with scenarios {
+  with_plan(stairs, () => {
+    expect run_command("plan --speed 10").exit_code == 0
+    svg = read_file("bucket-chain.svg") else panic("it was saved")
+    expect svg.count(`class="worker"`) == 3 * 4
+    expect 0 < svg.count("keyTimes=") and svg.count("keyTimes=") == svg.count(`dur="65.000s"`)
+    expect run_command("plan --speed 0").exit_code == 2
   })
 }

@@ -1,10 +1,13 @@
 // Draws a contest as an SVG, with a lane for the recommended lineup and for each one with a name.
 import markup
 import unicode
-import ./chain { Chain, Handover }
+import ./animation { Playback }
+import ./chain { Handover }
 import ./contest { Contest, Trial }
-import ./layout { chart_top, ground, lane_height, margin, pixels, width, x_of }
-import ./plan { Plan, Time }
+import ./figure
+import ./film { Film }
+import ./layout { chart_height, chart_top, ground, lane_height, margin, pixels, width, x_of }
+import ./plan { Plan }
 import ./quantity { speed_text, time_text }
 import ./report
 import ./scenery
@@ -14,14 +17,19 @@ const legend_columns = 3
 const legend_row_height = 20
 const lane_gap = 14
 
-// Shows the first `shown` of each lineup's run.
-pub fn svg(plan: Plan, contest: Contest, shown: Time) -> Text {
-  require 0 < shown <= plan.time
+pub fn svg(plan: Plan, contest: Contest, playback: Playback) -> Text {
+  require playback.shown <= plan.time
 
   var top = legend_top + plan.crew.size.ceil_div(legend_columns) * legend_row_height
   var lanes = List<Html>()
   for i, trial in contest.highlights() {
-    lanes.push("<g transform=\"translate(0 {top})\">{lane(plan, trial, i == 0, shown)}</g>\n")
+    run = film.record(plan.course, trial.candidate.lineup, playback.shown)
+    lanes.push("""
+      <g class="lane" transform="translate(0 {top})">
+      {card(trial, i == 0)}
+      {scene(plan, run, playback)}
+      </g>
+      """)
     top += lane_height + lane_gap
   }
 
@@ -29,18 +37,24 @@ pub fn svg(plan: Plan, contest: Contest, shown: Time) -> Text {
     <svg xmlns="http://www.w3.org/2000/svg" viewBox="0 0 {width} {top}" font-family="system-ui, sans-serif" font-size="13" fill="#1e293b">
     <title>The self-balancing bucket chain</title>
     <rect width="{width}" height="{top}" fill="#eef2f6"/>
-    {heading(plan, contest, shown)}
+    {time_so_far(playback)}
+    {heading(plan, contest, playback)}
     {legend(plan)}
     {lanes}</svg>
     """
   picture.xml() + "\n"
 }
 
-fn heading(plan: Plan, contest: Contest, shown: Time) -> Html {
-  part = if shown < plan.time { " The first {time_text(shown)} is shown." } else { "" }
+fn heading(plan: Plan, contest: Contest, playback: Playback) -> Html {
+  part = if playback.shown < plan.time {
+    "The first {time_text(playback.shown)} is shown"
+  } else {
+    "Shown"
+  }
+
   """
     <text x="{margin}" y="36" font-size="22" font-weight="700">The self-balancing bucket chain</text>
-    <text x="{margin}" y="58" fill="#475569">{report.summary(plan, contest)}{part}</text>
+    <text x="{margin}" y="58" fill="#475569">{report.summary(plan, contest)} {part} at {playback.speed}× speed.</text>
     <text x="{margin}" y="77" fill="#475569">Each handover leaves a mark in the giver's color. Time runs down each chart, so a straight line is a point that has settled.</text>
     """
 }
@@ -59,22 +73,13 @@ fn legend(plan: Plan) -> List<Html> {
   entries
 }
 
-fn lane(plan: Plan, trial: Trial, is_recommended: Bool, shown: Time) -> Html {
-  var chain = Chain(plan.course, trial.candidate.lineup)
-  chain.run_until(shown)
+// A lane's frame, with the lineup and its results for the whole run.
+fn card(trial: Trial, is_recommended: Bool) -> Html {
   border = if is_recommended { "#16a34a" } else { "#d5dde6" }
-  """
-    <rect x="{margin}" width="{width - 2 * margin}" height="{lane_height}" rx="10" fill="#fff" stroke="{border}" stroke-width="1.5"/>
-    {lane_heading(trial, is_recommended)}
-    {scenery.draw(plan.course, shown)}
-    {marks(plan, trial, chain.handovers, shown)}
-    """
-}
-
-fn lane_heading(trial: Trial, is_recommended: Bool) -> Html {
   badge: Html = if is_recommended { `<tspan fill="#15803d">Recommended: </tspan>` } else { "" }
   (left, right) = (margin + 16, width - margin - 16)
   """
+    <rect x="{margin}" width="{width - 2 * margin}" height="{lane_height}" rx="10" fill="#fff" stroke="{border}" stroke-width="1.5"/>
     <text x="{left}" y="24" font-size="15" font-weight="700">{badge}{unicode.truncate(report.names(trial), 60)}</text>
     <text x="{left}" y="41" font-size="12" fill="#64748b">{report.ideas(trial)}</text>
     <text x="{right}" y="24" text-anchor="end" font-size="15" font-weight="700">{trial.delivered} delivered in {time_text(trial.time)}</text>
@@ -82,27 +87,63 @@ fn lane_heading(trial: Trial, is_recommended: Bool) -> Html {
     """
 }
 
-// Each handover is a mark on the route, and a dot on its pair's line in the chart.
-fn marks(plan: Plan, trial: Trial, handovers: [Handover], shown: Time) -> List<Html> {
-  var pairs = List<Html>()
-  for giver, theirs in handovers.group_by(handover => handover.giver) {
-    var on_route = List<Html>(), dots = List<Html>(), line = List<Text>()
-    for handover in theirs {
-      x = pixels(x_of(plan.course, handover.at))
-      y = pixels(scenery.y_of(handover.time, shown))
-      on_route.push("<path d=\"M{x} {ground + 2}v14\"/>")
-      dots.push("<circle cx=\"{x}\" cy=\"{y}\" r=\"1.8\"/>")
-      line.push("{x},{y}")
+fn scene(plan: Plan, run: Film, playback: Playback) -> Html {
+  var marks = List<Html>(), lines = List<Html>(), figures = List<Html>()
+  by_giver = run.handovers.group_by(handover => handover.giver)
+  for i, actor in run.actors {
+    color = layout.color(plan.crew, actor.person)
+    figures.push(figure.draw(actor, i, color, playback))
+    if by_giver.get(i) is some(handovers) {
+      marks.push(route_marks(plan, handovers, color, playback))
+      lines.push(chart_line(plan, handovers, color, playback))
     }
-
-    color = layout.color(plan.crew, trial.candidate.lineup[giver])
-    pairs.push("""
-      <g stroke="{color}" stroke-width="2.5" stroke-opacity="0.35">{on_route}</g>
-      <g transform="translate(0 {chart_top})" fill="{color}">
-        <polyline points="{line.join(" ")}" fill="none" stroke="{color}" stroke-opacity="0.45"/>{dots}
-      </g>
-      """)
   }
 
-  pairs
+  "{scenery.draw(plan.course, playback.shown)}{marks}{chart(lines, playback)}{figures}"
+}
+
+// The marks are faint, so that they darken where they pile up.
+fn route_marks(plan: Plan, handovers: [Handover], color: Str, playback: Playback) -> Html {
+  var marks = List<Html>()
+  for handover in handovers {
+    x = pixels(x_of(plan.course, handover.at))
+    marks.push(
+      "<path class=\"mark\" d=\"M{x} {ground + 2}v14\">{playback.appear_at(handover.time)}</path>\n"
+    )
+  }
+
+  "<g stroke=\"{color}\" stroke-width=\"2.5\" stroke-opacity=\"0.35\">{marks}</g>"
+}
+
+fn chart_line(plan: Plan, handovers: [Handover], color: Str, playback: Playback) -> Html {
+  var dots = List<Html>(), points = List<Text>()
+  for handover in handovers {
+    x = pixels(x_of(plan.course, handover.at))
+    y = pixels(scenery.y_of(handover.time, playback.shown))
+    dots.push("<circle cx=\"{x}\" cy=\"{y}\" r=\"1.8\"/>")
+    points.push("{x},{y}")
+  }
+
+  """
+    <polyline points="{points.join(" ")}" fill="none" stroke="{color}" stroke-opacity="0.45"/>
+    <g fill="{color}">{dots}</g>
+    """
+}
+
+// Every lane's chart is clipped by this, which uncovers its lines as time passes. It overlaps the
+// chart by a dot's radius.
+fn time_so_far(playback: Playback) -> Html {
+  height = F64(chart_height + 4)
+  """
+    <clipPath id="so-far"><rect y="-2" width="{width}" height="{height}">{playback.grow(4.0, height)}</rect></clipPath>
+    """
+}
+
+fn chart(lines: [Html], playback: Playback) -> Html {
+  """
+    <g transform="translate(0 {chart_top})" clip-path="url(#so-far)">{lines}</g>
+    <g transform="translate(0 {chart_height})">{playback.sink(F64(chart_height))}
+      <path d="M{layout.route_left} {chart_top}h{layout.route_width}" stroke="#64748b" stroke-dasharray="2 3"/>
+    </g>
+    """
 }

@@ -1,0 +1,48 @@
+// Draws a worker. Here and elsewhere, an attribute's own value is the one that it ends with, so
+// that a viewer that can't animate shows the end of the run.
+import markup
+import unicode
+import ./animation { Playback }
+import ./film { Actor }
+import ./layout { ground, pixels }
+
+// `place` is the worker's place in the lineup. Neighbors' names are at different heights, so that
+// both can be read when they meet.
+pub fn draw(actor: Actor, place: Int, color: Str, playback: Playback) -> Html {
+  facing = if actor.buckets.last() == 1 { 1 } else { -1 }
+  """
+    <g class="worker" transform="translate({pixels(actor.x.last())} 0)">{playback.glide_across(actor.x)}
+      <text y="{ground - 50 - place % 2 * 12}" text-anchor="middle" font-size="11" font-weight="700" fill="{color}">{unicode.truncate(actor.person.name, 10)}</text>
+      <g transform="translate(0 {ground})" stroke="{color}" stroke-width="3" stroke-linecap="round" fill="none">
+        {legs(actor, playback)}
+        <g transform="scale({facing} 1)">{playback.mirror_while(actor.buckets, 0)}
+          <circle cx="1" cy="-40" r="5.5" fill="{color}" stroke="none"/>
+          <path d="M0 -31V-17" stroke-width="6"/>
+          <path d="M0 -31L6 -26L12 -26"/>
+          {bucket(actor, playback)}
+        </g>
+      </g>
+    </g>
+    """
+}
+
+const swing: Html = """
+  <animate attributeName="d" values="M-8 -1L0 -17L8 -1;M8 -1L0 -17L-8 -1;M-8 -1L0 -17L8 -1" dur="0.7s" repeatCount="indefinite"/>
+  """
+
+fn legs(actor: Actor, playback: Playback) -> Html {
+  """
+    <path d="M-3 -1L0 -17L3 -1">{playback.show_while(actor.is_walking, 0)}</path>
+    <path d="M-8 -1L0 -17L8 -1" opacity="0">{playback.show_while(actor.is_walking, 1)}{swing}</path>
+    """
+}
+
+// It's held half a figure's width ahead, which at a handover is right above the mark.
+fn bucket(actor: Actor, playback: Playback) -> Html {
+  """
+    <g class="bucket" opacity="{actor.buckets.last()}" stroke="#075985" stroke-width="1.2">{playback.show_while(actor.buckets, 1)}
+      <path d="M7 -20Q13 -32 19 -20"/>
+      <path d="M7 -20H19L17.5 -8H8.5Z" fill="#38bdf8"/>
+    </g>
+    """
+}
