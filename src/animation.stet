@@ -53,6 +53,15 @@ pub fn Playback.grow(self, from: F64, to: F64) -> Html {
   @element(:height, :linear, [(0, [from]), (@shown, [to])])
 }
 
+// Moves up by `distance` for each that's counted.
+pub fn Playback.rise(self, count: Steps, distance: F64) -> Html {
+  @element(
+    :slide,
+    :discrete,
+    count.keys.map(((time, value)) => (time, [0.0, -F64(value) * distance])),
+  )
+}
+
 pub fn Playback.appear_at(self, time: Time) -> Html {
   @element(:opacity, :discrete, [(0, [0.0]), (time, [1.0])])
 }

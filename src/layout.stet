@@ -8,10 +8,11 @@ pub const route_left = 120.0
 pub const route_width = 760.0
 
 // These are measured from the top of a lane, which shows one lineup.
-pub const ground = 138
-pub const chart_top = 158
+pub const tally_baseline = 59
+pub const ground = 156
+pub const chart_top = 176
 pub const chart_height = 130
-pub const lane_height = 318
+pub const lane_height = 334
 
 const palette: List<Text> = [
   "#d1495b", "#2a9d8f", "#7b52ab", "#d98a00", "#3d5a80",

@@ -122,3 +122,14 @@ test "everything that moves shares one loop, whose length --speed sets" with sce
     expect run_command("plan --speed 0").exit_code == 2
   })
 }
+
+test "the picture's counters end at the report's numbers" with scenarios {
+  with_plan(stairs, () => {
+    expect run_command("plan").stdout.contains("38 filled = 36 emptied + 2 being carried")
+    svg = read_file("bucket-chain.svg") else panic("it was saved")
+    counters = svg.split_text(`class="counter" transform="translate(0 `).list()[1..]
+    rows = counters.map(rest => -(rest.cut(')').0.to_int() else panic("it's a number")) / 20)
+    expect rows[..3] == [38, 36, 2]
+    expect (rows[4], rows[7]) == (30, 24)
+  })
+}

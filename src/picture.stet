@@ -11,6 +11,7 @@ import ./plan { Plan }
 import ./quantity { speed_text, time_text }
 import ./report
 import ./scenery
+import ./tally
 
 const legend_top = 104
 const legend_columns = 3
@@ -20,13 +21,18 @@ const lane_gap = 14
 pub fn svg(plan: Plan, contest: Contest, playback: Playback) -> Text {
   require playback.shown <= plan.time
 
+  trials = contest.highlights()
+  runs = trials.map(trial => film.record(plan.course, trial.candidate.lineup, playback.shown))
+  most_emptied = runs.map(run => run.emptied.last()).max() else panic("one lineup is recommended")
+
   var top = legend_top + plan.crew.size.ceil_div(legend_columns) * legend_row_height
   var lanes = List<Html>()
-  for i, trial in contest.highlights() {
-    run = film.record(plan.course, trial.candidate.lineup, playback.shown)
+  for i, run in runs {
     lanes.push("""
       <g class="lane" transform="translate(0 {top})">
-      {card(trial, i == 0)}
+      {card(trials[i], i == 0)}
+      {tally.counts(run, playback)}
+      {tally.tank(run, max(most_emptied, 1), playback)}
       {scene(plan, run, playback)}
       </g>
       """)
@@ -38,6 +44,7 @@ pub fn svg(plan: Plan, contest: Contest, playback: Playback) -> Text {
     <title>The self-balancing bucket chain</title>
     <rect width="{width}" height="{top}" fill="#eef2f6"/>
     {time_so_far(playback)}
+    {tally.windows()}
     {heading(plan, contest, playback)}
     {legend(plan)}
     {lanes}</svg>

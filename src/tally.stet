@@ -1,0 +1,68 @@
+// Draws the running count of buckets, and the tank that they fill.
+import markup
+import ./animation { Playback }
+import ./film { Film }
+import ./layout { ground, margin, pixels, route_left, route_width, tally_baseline }
+import ./track { Steps }
+
+const char_width = 7.2
+const row_height = 20
+const tank_width = 48
+const tank_height = 46
+
+// What `counts` and `tank` are seen through. The picture needs these once.
+pub fn windows() -> Html {
+  """
+    <clipPath id="counter"><rect x="-80" y="-14" width="80" height="18"/></clipPath>
+    <clipPath id="tank"><rect y="{-tank_height}" width="{tank_width}" height="{tank_height}"/></clipPath>
+    """
+}
+
+// Reads as "12 filled = 9 emptied + 3 carried".
+pub fn counts(run: Film, playback: Playback) -> List<Html> {
+  var parts = List<Html>(), x = F64(margin + 16)
+  for (count, label) in [
+    (run.filled, "filled ="),
+    (run.emptied, "emptied +"),
+    (run.carried, "carried"),
+  ] {
+    most = count.keys.map(key => key.1).max() else panic("a track has a first key")
+    x += char_width * F64("{most}".size)
+    parts.push("""
+      <g transform="translate({pixels(x)} {tally_baseline})" font-family="monospace" font-size="12">{counter(count, most, playback)}<text x="{char_width}" fill="#64748b">{label}</text></g>
+      """)
+    x += char_width * F64(label.size + 2)
+  }
+
+  parts
+}
+
+// SVG can't animate a text's content, so this slides a column of numbers behind a window.
+fn counter(count: Steps, most: Int, playback: Playback) -> Html {
+  var numbers = List<Html>()
+  for number in 0..=most {
+    numbers.push("<text y=\"{number * row_height}\">{number}</text>")
+  }
+
+  """
+    <g clip-path="url(#counter)" text-anchor="end" font-weight="700" fill="#0369a1">
+      <g class="counter" transform="translate(0 {-count.last() * row_height})">{playback.rise(count, F64(row_height))}{numbers}</g>
+    </g>
+    """
+}
+
+// Every lane's tank holds `capacity` buckets, so that their levels can be compared.
+pub fn tank(run: Film, capacity: Int, playback: Playback) -> Html {
+  require capacity > 0
+
+  per_bucket = F64(tank_height - 4) / F64(capacity)
+  level = per_bucket * F64(run.emptied.last())
+  """
+    <g transform="translate({route_left + route_width + 24.0} {ground})">
+      <g clip-path="url(#tank)">
+        <rect width="{tank_width}" height="{tank_height}" fill="#7dd3fc" transform="translate(0 {pixels(-level)})">{playback.rise(run.emptied, per_bucket)}</rect>
+      </g>
+      <path d="M0 {-tank_height}V0H{tank_width}V{-tank_height}" fill="none" stroke="#64748b" stroke-width="3" stroke-linejoin="round"/>
+    </g>
+    """
+}
