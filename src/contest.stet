@@ -1,4 +1,5 @@
 // Gives each lineup the same course and the same time, and ranks them.
+import cores
 import ./chain { Chain }
 import ./lineups { Candidate }
 import ./plan { Plan, Time }
@@ -52,7 +53,7 @@ pub fn Contest.new(plan: Plan, candidates: [Candidate]) -> Contest {
   claim every candidate in candidates { result.trials.any(trial => trial.candidate == candidate) }
   claim every trial in result.trials { trial.time == plan.time }
 
-  trials = candidates.map(candidate => run_trial(plan, candidate))
+  trials = cores.map(candidates, candidate => run_trial(plan, candidate))
   Contest { trials: trials.sorted_by(trial => trial.rank()) }
 }
 

@@ -1,0 +1,20 @@
+#!/bin/sh
+# The longest time with the most lineups, and a large crew on the longest route.
+set -e
+
+# Prints a plan for a route of $1 meters, a time of $2 hours and $3 people.
+plan() {
+  printf 'route: %s m\ntime: %s h\nhandover: 1 s\nslow: stairs, 20 m to 30 m, 50%%\n' "$1" "$2"
+  for i in $(seq "$3"); do
+    echo "person: P$i, loaded 1.$((i * 37 % 90 + 10)) m/s, empty 2 m/s"
+  done
+}
+
+plan 200 24 6 > day
+"$PROGRAM" day > out
+grep -qF 'for 24 h. Tried 720 lineups (every order).' out
+
+plan 10000 24 40 > crowd
+"$PROGRAM" crowd > out
+grep -qF '40 people on 10000 m for 24 h. Tried 42 lineups (not every order).' out
+grep -qF '</svg>' bucket-chain.svg
