@@ -19,7 +19,7 @@ type Factor = Int where 1 <= it <= 10_000
 data Options {
   plan: cli.File,
   out: cli.File?,      // where to save the picture, in place of bucket-chain.svg
-  show: Minutes = 20,  // the picture shows at most this much of the run
+  show: Minutes = 60,  // the picture shows at most this much of the run
   speed: Factor = 6,   // how many times faster than life it plays
   all: Bool,           // list every lineup that was tried
 }
