@@ -1,11 +1,8 @@
 // Records a run as tracks that an animation can play.
 import ./chain { Chain, Handover }
-import ./layout { route_left, route_width }
+import ./layout { figure_width, route_left, route_width }
 import ./plan { Course, Person, Time }
 import ./track { Glide, Steps }
-
-// The room that a figure needs, in pixels, if the crew is small enough for everyone to have it.
-const figure_width = 26.0
 
 pub data Actor {
   person: Person,
@@ -51,7 +48,7 @@ pub fn record(course: Course, lineup: [Person], end: Time) -> Film {
 }
 
 fn figure_places(chain: Chain) -> List<F64> {
-  gap = min(figure_width, route_width / 2.0 / F64(chain.workers.size))
+  gap = figure_width * layout.figure_scale(chain.workers.size)
   spread(chain.workers.map(worker => layout.x_of(chain.course, worker.at)), gap)
 }
 

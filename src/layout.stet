@@ -28,6 +28,14 @@ pub fn x_of(course: Course, at: Position) -> F64 {
   route_left + route_width * F64(at) / F64(course.length)
 }
 
+// The room that a figure needs at its full size.
+pub const figure_width = 26.0
+
+// A large crew is drawn smaller, so that it never fills more than half of the route.
+pub fn figure_scale(crew_size: Int) -> F64 {
+  min(1.0, route_width / 2.0 / figure_width / F64(crew_size))
+}
+
 pub fn pixels(value: F64) -> Text { value.to_fixed(1).without_trailing_zeros() }
 
 // The multiples from 0 to `end` of the first step that needs no more than `most_gaps`.
@@ -40,3 +48,4 @@ pub fn ticks(end: Int, steps: [Int], most_gaps: Int) -> List<Int> {
 expect ticks(30, [1, 2, 5, 10], 10) == [0, 5, 10, 15, 20, 25, 30]
 expect ticks(7, [1, 2, 5, 10], 4) == [0, 2, 4, 6]
 expect pixels(120.0) == "120" and pixels(0.26) == "0.3"
+expect figure_scale(14) == 1.0 and figure_scale(30) < 0.5

@@ -40,7 +40,7 @@ pub fn svg(plan: Plan, contest: Contest, playback: Playback) -> Text {
   }
 
   picture: Html = """
-    <svg xmlns="http://www.w3.org/2000/svg" viewBox="0 0 {width} {top}" font-family="system-ui, sans-serif" font-size="13" fill="#1e293b">
+    <svg xmlns="http://www.w3.org/2000/svg" width="{width}" height="{top}" viewBox="0 0 {width} {top}" font-family="system-ui, sans-serif" font-size="13" fill="#1e293b">
     <title>The self-balancing bucket chain</title>
     <rect width="{width}" height="{top}" fill="#eef2f6"/>
     {time_so_far(playback)}
@@ -99,7 +99,7 @@ fn scene(plan: Plan, run: Film, playback: Playback) -> Html {
   by_giver = run.handovers.group_by(handover => handover.giver)
   for i, actor in run.actors {
     color = layout.color(plan.crew, actor.person)
-    figures.push(figure.draw(actor, i, color, playback))
+    figures.push(figure.draw(actor, i, layout.figure_scale(run.actors.size), color, playback))
     if by_giver.get(i) is some(handovers) {
       marks.push(route_marks(plan, handovers, color, playback))
       lines.push(chart_line(plan, handovers, color, playback))
