@@ -16,3 +16,27 @@
 5. The recommended lineup delivered the most among those tried, and all were tried with the same
    people for the same time.
 6. The picture shows the run that the report describes.
+
+## Other rules
+- Everyone starts at the source with empty hands, so a short run includes the time to spread out.
+- A bucket counts as filled when filling ends, and as delivered when pouring ends. During a handover
+  it's still the giver's.
+- Someone who catches up with a neighbor follows at that neighbor's speed, or waits while they're busy.
+  People take up no room on the route.
+- The clock ticks in milliseconds. A job of 0 s, or a `fill:` or `pour:` that's left out, takes one tick.
+- Where slow stretches overlap, the slowest one counts.
+- Slowest first goes by loaded speed, and then by empty speed.
+- Of lineups that delivered as many, one that settled is recommended, then the one held up least, and
+  then the first tried.
+- A handover point has settled if the last quarter of that pair's handovers, and at least five, lie
+  within 5% of one person's average share of the route. "Still moving" covers both a point that swings
+  forever and one that needs more time. A lineup has settled when all of its points have.
+- Numbers in a plan have a unit and at most three decimal places. Their ranges, in README.md, are ours
+  and not SPEC.md's, and keep the arithmetic exact. There's no limit on the number of people.
+- Names can't hold a comma, a # or a control character, and two can't differ only in case. A `lineup:`
+  names everyone once.
+- The picture replaces an existing file, unless that file is the plan.
+- Figures that meet or queue are drawn side by side, a little away from their true spot. Marks are
+  always at the true spot.
+- The results in each lane's corner are for the whole run, even if `--show` cuts the picture short.
+- The picture pauses for 5 s at its end, and loops. A viewer that can't animate shows the end.
