@@ -25,7 +25,9 @@
   People take up no room on the route.
 - The clock ticks in milliseconds. A job of 0 s, or a `fill:` or `pour:` that's left out, takes one tick.
 - Where slow stretches overlap, the slowest one counts.
-- Slowest first goes by loaded speed, and then by empty speed.
+- Slowest first goes by loaded speed, then by empty speed, and then by the order of entry.
+- Most burdened first goes by 1 / loaded - 1 / empty, compared exactly. People who are equally
+  burdened keep their slowest-first order.
 - Of lineups that delivered as many, one that settled is recommended, then the one held up least, and
   then the first tried.
 - A handover point has settled if the last quarter of that pair's handovers, and at least five, lie

@@ -1,4 +1,6 @@
 // Chooses which lineups to try.
+part proofs/lineups
+
 import ./plan { Lineup, Person, Plan }
 
 // Six people have 720 orders, and each person more multiplies that.
@@ -19,12 +21,11 @@ pub fn tries_every_order(plan: Plan) -> Bool { plan.crew.size <= largest_crew_fo
 
 // Each lineup comes once, with every idea that led to it.
 pub fn candidates(plan: Plan) -> List<Candidate> {
-  slowest_first = plan.crew.sorted_by(person => (person.loaded, person.empty))
+  slowest_first = by_speed(plan.crew)
   var ideas = Map<Lineup, List<Idea>>()
   ideas.get_or_insert(slowest_first, []).push(:slowest_first)
   ideas.get_or_insert(slowest_first.reversed(), []).push(:fastest_first)
-  ideas.get_or_insert(slowest_first.sorted_by(person => -burden(person)), [])
-    .push(:most_burdened_first)
+  ideas.get_or_insert(by_burden(plan.crew), []).push(:most_burdened_first)
   ideas.get_or_insert(plan.crew, []).push(:as_entered)
   for lineup in plan.lineups { ideas.get_or_insert(lineup, []).push_unique(:own) }
 
@@ -41,10 +42,42 @@ pub fn candidates(plan: Plan) -> List<Candidate> {
   ideas.map((lineup, its_ideas) => Candidate { lineup, ideas: its_ideas })
 }
 
-// The time that a bucket adds to someone's walk, per unit of distance. The theory of bucket
-// brigades says that a chain balances itself if this falls from each person to the next. That's
-// slowest first if everyone walks back equally fast, but can be quite another order if they don't.
-fn burden(person: Person) -> F64 { 1.0 / F64(person.loaded) - 1.0 / F64(person.empty) }
+fn by_speed(crew: [Person]) -> Lineup {
+  claim is_permutation(result, crew)
+  claim result.sorted((a, b) => is_slower(a, b))
+
+  crew.sorted_by(person => (person.loaded, person.empty))
+}
+
+spec fn is_slower(a: Person, b: Person) -> Bool {
+  a.loaded < b.loaded or (a.loaded == b.loaded and a.empty < b.empty)
+}
+
+// The theory of bucket brigades says that a chain balances itself if the burden falls from each
+// person to the next. That's slowest first if everyone walks back equally fast, but can be quite
+// another order if they don't.
+fn by_burden(crew: [Person]) -> Lineup {
+  claim is_permutation(result, crew)
+  claim result.sorted((a, b) => is_more_burdened(a, b))
+
+  // People who are equally burdened stay slowest first.
+  claim every j in 0..result.size {
+    every i in 0..j {
+      is_more_burdened(result[i], result[j]) or not is_slower(result[j], result[i])
+    }
+  }
+
+  var lineup = by_speed(crew)
+  proof burdens_are_ordered(lineup)
+  lineup.sort_with((a, b) => is_more_burdened(a, b))
+  lineup
+}
+
+// A burden is the time that a bucket adds to someone's walk, per unit of distance, which is
+// 1 / loaded - 1 / empty. The fractions are cross-multiplied, since floats would round a tie apart.
+fn is_more_burdened(a: Person, b: Person) -> Bool {
+  (a.empty - a.loaded) * (b.loaded * b.empty) > (b.empty - b.loaded) * (a.loaded * a.empty)
+}
 
 fn every_order(people: [Person]) -> List<Lineup> {
   if people.is_empty() { return [[]] }

@@ -24,3 +24,34 @@ test "a small crew tries every order, and a larger one swaps each pair of neighb
   expect found.size == count and Set.of(found).size == count
   for lineup in found { expect lineup.sorted_by(person => person.loaded) == crew }
 }
+
+fn lineup_for(idea: Idea, crew: Lineup) -> Lineup {
+  found = candidates(plan_for(crew))
+  candidate = found.first_where(each => each.ideas.has(idea)) else panic("it's always tried")
+  candidate.lineup
+}
+
+// A bucket saves each of these 5/12 s a meter, but in floats the two come out a little different.
+test "people who are equally burdened stay slowest first" {
+  (slow, fast) = (walker(800, 600), walker(1200, 800))
+  crew: Lineup = each([slow, fast], [fast, slow])
+  expect lineup_for(:most_burdened_first, crew) == [slow, fast]
+}
+
+test "the smallest difference in burden still counts" {
+  (slow, fast) = (walker(9998, 9997), walker(9999, 9998))
+  expect lineup_for(:most_burdened_first, [slow, fast]) == [fast, slow]
+}
+
+// Each of these speeds divides 12 m into whole milliseconds, and many of their burdens tie.
+const round_speeds: List<Int> = [400, 500, 600, 750, 800, 1000, 1200, 1500, 2000, 3000]
+
+fn milliseconds_added(person: Person) -> Int {
+  12_000_000 / person.loaded - 12_000_000 / person.empty
+}
+
+test "most burdened first goes by the time that a bucket adds, and then by speed" {
+  crew = round_speeds.flat_map(loaded => round_speeds.map(empty => walker(loaded, empty)))
+  expect lineup_for(:most_burdened_first, crew.reversed())
+    == crew.sorted_by(person => (-milliseconds_added(person), person.loaded, person.empty))
+}
