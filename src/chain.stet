@@ -1,7 +1,10 @@
 // The bucket chain itself. The clock ticks in milliseconds. In each tick, people who are in place
 // start a job, those without a job walk, and then the jobs whose time is up end.
+part proofs/chain
+
 import ./motion
 import ./plan { Course, Person, Position, Time }
+import ./rules
 
 // A job holds the time at which it ends.
 pub type Activity =
@@ -42,11 +45,11 @@ pub type Chain {
 
   // Buckets are filled at the source, emptied at the far end, and passed between neighbors who
   // stand at the same spot.
-  claim every worker in @workers {
-    if worker.activity is :filling(_) { worker.at == 0 }
+  claim every i, worker in @workers {
+    if worker.activity is :filling(_) { i == 0 and worker.at == 0 }
   }
-  claim every worker in @workers {
-    if worker.activity is :pouring(_) { worker.at == @course.length }
+  claim every i, worker in @workers {
+    if worker.activity is :pouring(_) { i == @workers.size - 1 and worker.at == @course.length }
   }
   claim every i in 0..@workers.size {
     if @workers[i].activity is :giving(_) {
@@ -54,6 +57,11 @@ pub type Chain {
         and @workers[i + 1].activity is :taking
         and @workers[i + 1].at == @workers[i].at
     }
+  }
+
+  // A chain only changes by fair steps. The exceptions are the parts of a step.
+  claim every method except [start_job, carry, walk_back, finish_job] {
+    rules.leads_to(old self, self)
   }
 
 // Nobody has a station: everyone starts at the source with empty hands.
@@ -70,7 +78,7 @@ pub spec fn Chain.is_lineup(self, lineup: [Person]) -> Bool {
 }
 
 // Whether this is the same people, in the same order, on the same course.
-spec fn Chain.continues(self, before: Chain) -> Bool {
+pub spec fn Chain.continues(self, before: Chain) -> Bool {
   @course == before.course
     and @workers.size == before.workers.size
     and every i in 0..@workers.size { @workers[i].person == before.workers[i].person }
@@ -89,15 +97,40 @@ pub fn Chain.run_until(edit self, end: Time) {
 pub fn Chain.step(edit self, end: Time) {
   require @now < end
   claim old @now < @now <= end and @continues(old self)
+  claim rules.is_fair_step(old self, self)
 
-  for i in 0..@workers.size { @start_job(i) }
+  for i in 0..@workers.size {
+    invariant @has_started_jobs(old self, i)
+
+    @start_job(i)
+  }
+
   duration = motion.steady_time(self, end - @now)
 
   // Whoever leads moves first, so that a follower can keep up.
-  for i in reverse 0..@workers.size { @carry(i, duration) }
-  for i in 0..@workers.size { @walk_back(i, duration) }
+  for i in reverse 0..@workers.size {
+    invariant @is_walking(old self)
+
+    @carry(i, duration)
+  }
+
+  for i in 0..@workers.size {
+    invariant @is_walking(old self)
+
+    @walk_back(i, duration)
+  }
+
   @now += duration
-  for i in 0..@workers.size { @finish_job(i) }
+  spec walked = @workers
+  for i in 0..@workers.size {
+    invariant @has_finished_jobs(old self, i)
+    invariant every j, worker in @workers { worker.at == walked[j].at }
+
+    @finish_job(i)
+  }
+
+  prove rules.follows_jobs(old self, self)
+  prove rules.keeps_buckets_in_place(old self, self)
 }
 
 fn Chain.start_job(edit self, i: Size) {

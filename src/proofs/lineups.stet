@@ -6,10 +6,6 @@ proof fn burdens_are_ordered(people: [Person]) {
   claim is_strict_weak_order(people, (a, b) => is_more_burdened(a, b))
 
   prove every a in people {
-    every b in people { not (is_more_burdened(a, b) and is_more_burdened(b, a)) }
-  }
-
-  prove every a in people {
     every b in people {
       every c in people {
         not is_more_burdened(a, c) or is_more_burdened(a, b) or is_more_burdened(b, c)

@@ -1,0 +1,90 @@
+// What may happen in one step of a chain, for the claims in chain.stet. It calls none of that code.
+import ./chain { Activity, Chain }
+
+// Whether a chain can get from `start` to `end` by fair steps alone.
+pub spec fn leads_to(start: Chain, end: Chain) -> Bool {
+  decreases end.now
+
+  end == start or any before: Chain {
+    before.now < end.now and is_fair_step(before, end) and leads_to(start, before)
+  }
+}
+
+pub spec fn is_fair_step(before: Chain, after: Chain) -> Bool {
+  after.continues(before) and keeps_buckets_in_place(before, after) and follows_jobs(before, after)
+}
+
+// Rule 4 of NOTES.md, as an onlooker would check it, who sees only places, hands and counts.
+pub spec fn keeps_buckets_in_place(before: Chain, after: Chain) -> Bool {
+  size = before.workers.size
+  after.filled == before.filled + Int(gains(before, after, 0))
+    and after.emptied == before.emptied + Int(loses(before, after, size - 1))
+    and every i in 0..size {
+      at = before.workers[i].at
+      if gains(before, after, i) {
+        after.workers[i].at == at and if i == 0 { at == 0 } else { loses(before, after, i - 1) }
+      } else if loses(before, after, i) {
+        after.workers[i].at == at
+          and if i == size - 1 {
+            at == before.course.length
+          } else {
+            gains(before, after, i + 1) and before.workers[i + 1].at == at
+          }
+      } else {
+        true
+      }
+    }
+}
+
+spec fn gains(before: Chain, after: Chain, i: Int) -> Bool {
+  0 <= i < min(before.workers.size, after.workers.size)
+    and after.workers[i].buckets > before.workers[i].buckets
+}
+
+spec fn loses(before: Chain, after: Chain, i: Int) -> Bool {
+  0 <= i < min(before.workers.size, after.workers.size)
+    and after.workers[i].buckets < before.workers[i].buckets
+}
+
+// Someone with a job stands still and keeps at it. Their hands change when its time is up, and at
+// no other time.
+pub spec fn follows_jobs(before: Chain, after: Chain) -> Bool {
+  after.workers.size == before.workers.size and every i in 0..before.workers.size {
+    after.workers[i].activity == outcome(before, i, after.now)
+      and (task(before, i) is :carrying | :returning or after.workers[i].at == before.workers[i].at)
+  }
+}
+
+// What the worker at i does in the next step. Whoever is in place starts a job, for its whole time.
+pub spec fn task(chain: Chain, i: Int) -> Activity {
+  worker = chain.workers.get(i) else return :returning
+  match worker.activity {
+    :returning if i == 0 and worker.at == 0 => :filling(chain.now + chain.course.fill)
+    :returning if meets_next(chain, i - 1) => :taking
+    :carrying if meets_next(chain, i) => :giving(chain.now + chain.course.handover)
+    :carrying if i == chain.workers.size - 1 and worker.at == chain.course.length =>
+      :pouring(chain.now + chain.course.pour)
+    else => worker.activity
+  }
+}
+
+pub spec fn meets_next(chain: Chain, i: Int) -> Bool {
+  0 <= i < chain.workers.size - 1
+    and chain.workers[i].activity is :carrying
+    and chain.workers[i + 1].activity is :returning
+    and chain.workers[i].at == chain.workers[i + 1].at
+}
+
+// What that task has turned into by `now`.
+pub spec fn outcome(chain: Chain, i: Int, now: Int) -> Activity {
+  match task(chain, i) {
+    :filling(end) if end <= now => :carrying
+    :taking if has_given(chain, i - 1, now) => :carrying
+    :giving(end) | :pouring(end) if end <= now => :returning
+    else => task(chain, i)
+  }
+}
+
+pub spec fn has_given(chain: Chain, i: Int, now: Int) -> Bool {
+  task(chain, i) is :giving(end) and end <= now
+}
