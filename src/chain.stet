@@ -60,9 +60,15 @@ pub type Chain {
   }
 
   // A chain only changes by fair steps. The exceptions are the parts of a step.
-  claim every method except [start_job, carry, walk_back, finish_job] {
-    rules.leads_to(old self, self)
-  }
+  claim every method except [
+    start_jobs,
+    start_job,
+    walk,
+    carry,
+    walk_back,
+    finish_jobs,
+    finish_job,
+  ] { rules.leads_to(old self, self) }
 
 // Nobody has a station: everyone starts at the source with empty hands.
 pub fn Chain.new(course: Course, lineup: [Person]) -> Chain {
@@ -99,38 +105,23 @@ pub fn Chain.step(edit self, end: Time) {
   claim old @now < @now <= end and @continues(old self)
   claim rules.is_fair_step(old self, self)
 
+  @start_jobs()
+  spec started = self
+  @walk(motion.steady_time(self, end - @now))
+  spec walked = self
+  @finish_jobs()
+  proof phases_are_fair(old self, started, walked, self)
+}
+
+fn Chain.start_jobs(edit self) {
+  claim @now == old @now and @continues(old self)
+  claim @has_started_jobs(old self, @workers.size)
+
   for i in 0..@workers.size {
     invariant @has_started_jobs(old self, i)
 
     @start_job(i)
   }
-
-  duration = motion.steady_time(self, end - @now)
-
-  // Whoever leads moves first, so that a follower can keep up.
-  for i in reverse 0..@workers.size {
-    invariant @is_walking(old self)
-
-    @carry(i, duration)
-  }
-
-  for i in 0..@workers.size {
-    invariant @is_walking(old self)
-
-    @walk_back(i, duration)
-  }
-
-  @now += duration
-  spec walked = @workers
-  for i in 0..@workers.size {
-    invariant @has_finished_jobs(old self, i)
-    invariant every j, worker in @workers { worker.at == walked[j].at }
-
-    @finish_job(i)
-  }
-
-  prove rules.follows_jobs(old self, self)
-  prove rules.keeps_buckets_in_place(old self, self)
 }
 
 fn Chain.start_job(edit self, i: Size) {
@@ -148,6 +139,26 @@ fn Chain.start_job(edit self, i: Size) {
       @workers[i + 1].activity = :taking
     }
   }
+}
+
+fn Chain.walk(edit self, duration: Time) {
+  claim @now == old @now + duration and @continues(old self)
+  claim @has_walked(old self, duration, 0, @workers.size)
+
+  // Whoever leads moves first, so that a follower can keep up.
+  for i in reverse 0..@workers.size {
+    invariant @has_walked(old self, duration, i, 0)
+
+    @carry(i, duration)
+  }
+
+  for i in 0..@workers.size {
+    invariant @has_walked(old self, duration, 0, i)
+
+    @walk_back(i, duration)
+  }
+
+  @now += duration
 }
 
 fn Chain.carry(edit self, i: Size, duration: Time) {
@@ -178,6 +189,18 @@ fn Chain.limit_ahead(self, i: Size) -> Position {
 
 fn Chain.limit_behind(self, i: Size) -> Position {
   if i > 0 { @workers[i - 1].at } else { 0 }
+}
+
+fn Chain.finish_jobs(edit self) {
+  claim @now == old @now and @continues(old self)
+  claim @has_finished_jobs(old self, @workers.size) and @has_logged(old self, @workers.size)
+
+  for i in 0..@workers.size {
+    invariant @has_finished_jobs(old self, i)
+    invariant @has_logged(old self, i)
+
+    @finish_job(i)
+  }
 }
 
 fn Chain.finish_job(edit self, i: Size) {

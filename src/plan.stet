@@ -55,6 +55,8 @@ fn Stretch.is_underfoot(self, at: Position, direction: Direction) -> Bool {
 
 // How fast a person goes if nobody is in the way. Where stretches overlap, the slowest one counts.
 pub fn Course.stride(self, person: Person, at: Position, direction: Direction) -> Stride {
+  claim result <= 1000 * if direction is :forward { person.loaded } else { person.empty }
+
   var percent: Percent = 100
   for stretch in @stretches {
     if stretch.is_underfoot(at, direction) { percent = min(percent, stretch.percent) }

@@ -1,5 +1,5 @@
 // What may happen in one step of a chain, for the claims in chain.stet. It calls none of that code.
-import ./chain { Activity, Chain }
+import ./chain { Activity, Chain, Worker }
 
 // Whether a chain can get from `start` to `end` by fair steps alone.
 pub spec fn leads_to(start: Chain, end: Chain) -> Bool {
@@ -11,7 +11,11 @@ pub spec fn leads_to(start: Chain, end: Chain) -> Bool {
 }
 
 pub spec fn is_fair_step(before: Chain, after: Chain) -> Bool {
-  after.continues(before) and keeps_buckets_in_place(before, after) and follows_jobs(before, after)
+  after.continues(before)
+    and keeps_buckets_in_place(before, after)
+    and follows_jobs(before, after)
+    and keeps_to_speeds(before, after)
+    and logs_handovers(before, after)
 }
 
 // Rule 4 of NOTES.md, as an onlooker would check it, who sees only places, hands and counts.
@@ -41,7 +45,7 @@ spec fn gains(before: Chain, after: Chain, i: Int) -> Bool {
     and after.workers[i].buckets > before.workers[i].buckets
 }
 
-spec fn loses(before: Chain, after: Chain, i: Int) -> Bool {
+pub spec fn loses(before: Chain, after: Chain, i: Int) -> Bool {
   0 <= i < min(before.workers.size, after.workers.size)
     and after.workers[i].buckets < before.workers[i].buckets
 }
@@ -51,8 +55,39 @@ spec fn loses(before: Chain, after: Chain, i: Int) -> Bool {
 pub spec fn follows_jobs(before: Chain, after: Chain) -> Bool {
   after.workers.size == before.workers.size and every i in 0..before.workers.size {
     after.workers[i].activity == outcome(before, i, after.now)
-      and (task(before, i) is :carrying | :returning or after.workers[i].at == before.workers[i].at)
   }
+}
+
+// A bucket has to be carried all the way: nobody goes the wrong way, or faster than the plan says.
+pub spec fn keeps_to_speeds(before: Chain, after: Chain) -> Bool {
+  after.workers.size == before.workers.size and every i, worker in before.workers {
+    is_within_reach(worker, task(before, i), after.workers[i].at, after.now - before.now)
+  }
+}
+
+// A speed of 1 mm/s covers 1000 nm in a tick. Someone with a job stands still.
+pub spec fn is_within_reach(worker: Worker, activity: Activity, to: Int, ticks: Int) -> Bool {
+  match activity {
+    :carrying => 0 <= to - worker.at <= worker.person.loaded * 1000 * ticks
+    :returning => 0 <= worker.at - to <= worker.person.empty * 1000 * ticks
+    else => to == worker.at
+  }
+}
+
+// The log, which the marks and the handover points come from, gains an entry for each bucket that
+// changed hands, with its true place and time, and is otherwise left alone.
+pub spec fn logs_handovers(before: Chain, after: Chain) -> Bool {
+  if not before.handovers.is_prefix_of(after.handovers) { return false }
+  added = after.handovers[before.handovers.size..]
+  pairs = after.workers.size - 1
+  added.all(
+    entry => entry.giver < pairs
+      and entry.at == after.workers[entry.giver].at
+      and entry.time == after.now
+  )
+    and every i in 0..pairs {
+      added.count(entry => entry.giver == i) == Int(loses(before, after, i))
+    }
 }
 
 // What the worker at i does in the next step. Whoever is in place starts a job, for its whole time.
@@ -76,7 +111,7 @@ pub spec fn meets_next(chain: Chain, i: Int) -> Bool {
 }
 
 // What that task has turned into by `now`.
-pub spec fn outcome(chain: Chain, i: Int, now: Int) -> Activity {
+spec fn outcome(chain: Chain, i: Int, now: Int) -> Activity {
   match task(chain, i) {
     :filling(end) if end <= now => :carrying
     :taking if has_given(chain, i - 1, now) => :carrying
@@ -85,6 +120,6 @@ pub spec fn outcome(chain: Chain, i: Int, now: Int) -> Activity {
   }
 }
 
-pub spec fn has_given(chain: Chain, i: Int, now: Int) -> Bool {
+spec fn has_given(chain: Chain, i: Int, now: Int) -> Bool {
   task(chain, i) is :giving(end) and end <= now
 }

@@ -1,4 +1,5 @@
-// Where a step has got to, in each of its loops. `before` is the chain as the step began.
+// What each phase of a step does, and why the three add up to a fair step. `before` is the chain as
+// the phase began, and `count` is how many workers it has dealt with.
 part of chain
 
 spec fn Chain.has_started_jobs(self, before: Chain, count: Int) -> Bool {
@@ -10,26 +11,89 @@ spec fn Chain.has_started_jobs(self, before: Chain, count: Int) -> Bool {
   }
 }
 
-spec fn Chain.is_walking(self, before: Chain) -> Bool {
+// The carriers from `first_carrier` on have moved, and then the first `count` of the others.
+spec fn Chain.has_walked(self, before: Chain, ticks: Int, first_carrier: Int, count: Int) -> Bool {
   @has_counts_of(before) and every i, worker in @workers {
-    worker.activity == rules.task(before, i)
-      and (worker.activity is :carrying | :returning or worker.at == before.workers[i].at)
+    was = before.workers[i]
+    has_moved = if was.activity is :carrying { i >= first_carrier } else { i < count }
+    worker.activity == was.activity
+      and if has_moved {
+        rules.is_within_reach(was, was.activity, worker.at, ticks)
+      } else {
+        worker.at == was.at
+      }
   }
 }
 
+spec fn Chain.has_counts_of(self, before: Chain) -> Bool {
+  @filled == before.filled
+    and @emptied == before.emptied
+    and @handovers == before.handovers
+    and @workers.size == before.workers.size
+}
+
 spec fn Chain.has_finished_jobs(self, before: Chain, count: Int) -> Bool {
-  has_filled = count > 0 and rules.task(before, 0) is :filling(end) and end <= @now
-  has_poured =
-    count == @workers.size and rules.task(before, count - 1) is :pouring(end) and end <= @now
+  has_filled = count > 0 and before.is_due(0) and before.workers[0].activity is :filling(_)
+  has_poured = count == @workers.size
+    and before.is_due(count - 1)
+    and before.workers[count - 1].activity is :pouring(_)
   @filled == before.filled + Int(has_filled)
     and @emptied == before.emptied + Int(has_poured)
+    and @workers.size == before.workers.size
     and every i, worker in @workers {
-      has_finished = i < count or (i == count and rules.has_given(before, i - 1, @now))
-      worker.activity
-        == if has_finished { rules.outcome(before, i, @now) } else { rules.task(before, i) }
+      was = before.workers[i]
+      worker.at == was.at
+        and worker.activity
+          == if i <= count and before.is_due_to_give(i - 1) {
+            :carrying
+          } else if i < count and before.is_due(i) {
+            if was.activity is :filling(_) { :carrying } else { :returning }
+          } else {
+            was.activity
+          }
     }
 }
 
-spec fn Chain.has_counts_of(self, before: Chain) -> Bool {
-  @filled == before.filled and @emptied == before.emptied and @workers.size == before.workers.size
+spec fn Chain.has_logged(self, before: Chain, count: Int) -> Bool {
+  if not before.handovers.is_prefix_of(@handovers) { return false }
+  added = @handovers[before.handovers.size..]
+  pairs = before.workers.size - 1
+  added.all(
+    entry => entry.giver < pairs
+      and entry.at == before.workers[entry.giver].at
+      and entry.time == before.now
+  )
+    and every i in 0..pairs {
+      added.count(entry => entry.giver == i) == Int(i < count and before.is_due_to_give(i))
+    }
+}
+
+spec fn Chain.is_due(self, i: Int) -> Bool {
+  0 <= i < @workers.size
+    and @workers[i].activity is :filling(end) | :giving(end) | :pouring(end)
+    and end <= @now
+}
+
+spec fn Chain.is_due_to_give(self, i: Int) -> Bool {
+  @is_due(i) and @workers[i].activity is :giving(_)
+}
+
+proof fn phases_are_fair(before: Chain, started: Chain, walked: Chain, after: Chain) {
+  require started.has_started_jobs(before, before.workers.size)
+  require walked.has_walked(started, walked.now - before.now, 0, before.workers.size)
+  require after.has_finished_jobs(walked, before.workers.size),
+    after.has_logged(walked, before.workers.size)
+  require started.continues(before), after.continues(before), after.now == walked.now
+  claim rules.is_fair_step(before, after)
+
+  prove every i, worker in walked.workers { worker.activity == rules.task(before, i) }
+  prove rules.keeps_to_speeds(before, after)
+  prove rules.follows_jobs(before, after)
+  prove every i, worker in walked.workers { worker.buckets == before.workers[i].buckets }
+  prove every i in 0..before.workers.size - 1 {
+    rules.loses(before, after, i) == walked.is_due_to_give(i)
+  }
+
+  prove rules.keeps_buckets_in_place(before, after)
+  prove rules.logs_handovers(before, after)
 }
