@@ -73,10 +73,24 @@ pub type Chain {
 // Nobody has a station: everyone starts at the source with empty hands.
 pub fn Chain.new(course: Course, lineup: [Person]) -> Chain {
   claim result.course == course and result.is_lineup(lineup)
-  claim result.now == 0 and result.filled == 0 and result.emptied == 0
+  claim result.now == 0
+    and result.filled == 0
+    and result.emptied == 0
+    and result.handovers.is_empty()
+  claim every worker in result.workers { worker.at == 0 and worker.activity is :returning }
 
   workers = lineup.map(person => Worker { person, at: 0, activity: :returning, buckets: 0 })
   Chain { course, workers }
+}
+
+// A lineup's chain, after it has worked for `time`.
+pub fn run(course: Course, lineup: [Person], time: Time) -> Chain {
+  claim result.course == course and result.is_lineup(lineup) and result.now == time
+  claim rules.leads_to(Chain(course, lineup), result)
+
+  var chain = Chain(course, lineup)
+  chain.run_until(time)
+  chain
 }
 
 pub spec fn Chain.is_lineup(self, lineup: [Person]) -> Bool {

@@ -1,12 +1,6 @@
 import ./plan { Stretch }
 import ./samples { meters, walker }
 
-fn run(course: Course, lineup: [Person], time: Time) -> Chain {
-  var chain = Chain(course, lineup)
-  chain.run_until(time)
-  chain
-}
-
 fn last_handover(chain: Chain, giver: Size) -> Position {
   handover = chain.handovers.last_where(each => each.giver == giver) else panic("there was none")
   handover.at

@@ -1,6 +1,6 @@
 // Gives each lineup the same course and the same time, and ranks them.
 import cores
-import ./chain { Chain }
+import ./chain { Chain, run }
 import ./lineups { Candidate }
 import ./plan { Plan, Time }
 import ./settling { Balance, Point }
@@ -24,11 +24,20 @@ pub fn Trial.balance(self) -> Balance { settling.balance(@points) }
 // one whose people get in each other's way least.
 fn Trial.rank(self) -> (Int, Bool, Int) { (-@delivered, @balance() is not :settled(_), @held_up) }
 
+// Whether every number in this trial is the one that the chain ended with.
+pub spec fn Trial.describes(self, chain: Chain) -> Bool {
+  @time == chain.now
+    and @filled == chain.filled
+    and @delivered == chain.emptied
+    and @held_up == chain.held_up
+    and @points == settling.points(chain)
+}
+
 fn run_trial(plan: Plan, candidate: Candidate) -> Trial {
   claim result.candidate == candidate and result.time == plan.time
+  claim result.describes(run(plan.course, candidate.lineup, plan.time))
 
-  var chain = Chain(plan.course, candidate.lineup)
-  chain.run_until(plan.time)
+  chain = run(plan.course, candidate.lineup, plan.time)
   Trial {
     candidate,
     time: chain.now,
@@ -40,21 +49,26 @@ fn run_trial(plan: Plan, candidate: Candidate) -> Trial {
   }
 }
 
-// The trials, best first.
-pub type Contest { pub readonly trials: List<Trial> }
+// A plan's trials, best first.
+pub type Contest { pub readonly plan: Plan, pub readonly trials: List<Trial> }
   claim @trials.size > 0
   claim every i in 1..@trials.size { @trials[i - 1].delivered >= @trials[i].delivered }
-  claim every trial in @trials { trial.time == @trials[0].time }
+  claim every trial in @trials { trial.time == @plan.time }
+
+  // Each trial is its own lineup's run, on the plan's course.
+  claim every trial in @trials {
+    trial.describes(run(@plan.course, trial.candidate.lineup, @plan.time))
+  }
 
 // Trials of the same rank stay in the order of their candidates.
 pub fn Contest.new(plan: Plan, candidates: [Candidate]) -> Contest {
   require not candidates.is_empty()
-  claim result.trials.size == candidates.size
+  claim result.plan == plan and result.trials.size == candidates.size
   claim every candidate in candidates { result.trials.any(trial => trial.candidate == candidate) }
   claim every trial in result.trials { trial.time == plan.time }
 
   trials = cores.map(candidates, candidate => run_trial(plan, candidate))
-  Contest { trials: trials.sorted_by(trial => trial.rank()) }
+  Contest { plan, trials: trials.sorted_by(trial => trial.rank()) }
 }
 
 pub fn Contest.recommended(self) -> read Trial {
@@ -63,10 +77,19 @@ pub fn Contest.recommended(self) -> read Trial {
     trial.delivered <= result.delivered and trial.time == result.time
   }
 
+  // No lineup that was tried would deliver more on the plan's course, in the plan's time.
+  claim every trial in @trials {
+    run(@plan.course, trial.candidate.lineup, @plan.time).emptied
+      <= run(@plan.course, result.candidate.lineup, @plan.time).emptied
+  }
+
   @trials[0]
 }
 
 // The recommended lineup, and then those that have a name, best first.
 pub fn Contest.highlights(self) -> List<Trial> {
+  claim result.first() == @recommended()
+  claim every trial in result { @trials.has(trial) }
+
   [@recommended()] + @trials[1..].filter(trial => not trial.candidate.ideas.is_empty())
 }

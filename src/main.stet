@@ -47,11 +47,11 @@ fn run(options: Options) {
 
   contest = Contest(plan, lineups.candidates(plan))
   playback = Playback { shown: min(plan.time, options.show * 60_000), speed: options.speed }
-  svg = picture.svg(plan, contest, playback)
+  svg = picture.svg(contest, playback)
   io.save_or_print(out, add => add(svg)) catch e { fail Failure.write_failed("{e}") }
 
   saved = "\nSaved the picture as {options.out?.text() else default_out}\n"
-  io.with_stdout(add => add(report.text(plan, contest, options.all) + saved)) catch e {
+  io.with_stdout(add => add(report.text(contest, options.all) + saved)) catch e {
     fail Failure.write_failed("the report is incomplete: {e.text()}")
   }
 }

@@ -18,9 +18,10 @@ const legend_columns = 3
 const legend_row_height = 20
 const lane_gap = 14
 
-pub fn svg(plan: Plan, contest: Contest, playback: Playback) -> Text {
-  require playback.shown <= plan.time
+pub fn svg(contest: Contest, playback: Playback) -> Text {
+  require playback.shown <= contest.plan.time
 
+  plan = contest.plan
   trials = contest.highlights()
   runs = trials.map(trial => film.record(plan.course, trial.candidate.lineup, playback.shown))
   most_emptied = runs.map(run => run.emptied.last()).max() else panic("one lineup is recommended")
@@ -45,15 +46,15 @@ pub fn svg(plan: Plan, contest: Contest, playback: Playback) -> Text {
     <rect width="{width}" height="{top}" fill="#eef2f6"/>
     {time_so_far(playback)}
     {tally.windows()}
-    {heading(plan, contest, playback)}
+    {heading(contest, playback)}
     {legend(plan)}
     {lanes}</svg>
     """
   picture.xml() + "\n"
 }
 
-fn heading(plan: Plan, contest: Contest, playback: Playback) -> Html {
-  part = if playback.shown < plan.time {
+fn heading(contest: Contest, playback: Playback) -> Html {
+  part = if playback.shown < contest.plan.time {
     "The first {time_text(playback.shown)} is shown"
   } else {
     "Shown"
@@ -61,7 +62,7 @@ fn heading(plan: Plan, contest: Contest, playback: Playback) -> Html {
 
   """
     <text x="{margin}" y="36" font-size="22" font-weight="700">The self-balancing bucket chain</text>
-    <text x="{margin}" y="58" fill="#475569">{report.summary(plan, contest)} {part} at {playback.speed}× speed.</text>
+    <text x="{margin}" y="58" fill="#475569">{report.summary(contest)} {part} at {playback.speed}× speed.</text>
     <text x="{margin}" y="77" fill="#475569">Each handover leaves a mark in the giver's color. Time runs down each chart, so a straight line is a point that has settled.</text>
     """
 }

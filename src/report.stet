@@ -2,14 +2,13 @@
 import unicode
 import ./contest { Contest, Trial }
 import ./lineups
-import ./plan { Plan }
 import ./quantity { clock_text, distance_text, rounded_distance_text, time_text }
 import ./settling { Point }
 
-pub fn text(plan: Plan, contest: Contest, lists_all: Bool) -> Text {
+pub fn text(contest: Contest, lists_all: Bool) -> Text {
   best = contest.recommended()
   sections: List<Text> = [
-    "{summary(plan, contest)}\nEach lineup is listed from the source to the far end.\n",
+    "{summary(contest)}\nEach lineup is listed from the source to the far end.\n",
     comparison(if lists_all { contest.trials } else { contest.highlights() }),
     recommendation(contest),
   ]
@@ -20,7 +19,8 @@ pub fn text(plan: Plan, contest: Contest, lists_all: Bool) -> Text {
   }
 }
 
-pub fn summary(plan: Plan, contest: Contest) -> Text {
+pub fn summary(contest: Contest) -> Text {
+  plan = contest.plan
   people = plan.crew.size.with_noun("person", "people")
   tried = contest.trials.size.with_noun("lineup", "lineups")
   scope = if lineups.tries_every_order(plan) { "every order" } else { "not every order" }
