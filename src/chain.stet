@@ -167,6 +167,7 @@ fn Chain.walk(edit self, duration: Time) {
   }
 
   for i in 0..@workers.size {
+    // Every carrier has moved by now.
     invariant @has_walked(old self, duration, 0, i)
 
     @walk_back(i, duration)

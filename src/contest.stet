@@ -2,7 +2,7 @@
 import cores
 import ./chain { Chain, run }
 import ./lineups { Candidate }
-import ./plan { Plan, Time }
+import ./plan { Plan, Time, is_whole_crew }
 import ./settling { Balance, Point }
 
 // How one lineup did. It leaves out the handovers, since hundreds of trials are kept at once.
@@ -55,6 +55,9 @@ pub type Contest { pub readonly plan: Plan, pub readonly trials: List<Trial> }
   claim every i in 1..@trials.size { @trials[i - 1].delivered >= @trials[i].delivered }
   claim every trial in @trials { trial.time == @plan.time }
 
+  // Each lineup has the whole crew, once each.
+  claim every trial in @trials { is_whole_crew(trial.candidate.lineup, @plan.crew) }
+
   // Each trial is its own lineup's run, on the plan's course.
   claim every trial in @trials {
     trial.describes(run(@plan.course, trial.candidate.lineup, @plan.time))
@@ -63,6 +66,7 @@ pub type Contest { pub readonly plan: Plan, pub readonly trials: List<Trial> }
 // Trials of the same rank stay in the order of their candidates.
 pub fn Contest.new(plan: Plan, candidates: [Candidate]) -> Contest {
   require not candidates.is_empty()
+  proved require every candidate in candidates { is_whole_crew(candidate.lineup, plan.crew) }
   claim result.plan == plan and result.trials.size == candidates.size
   claim every candidate in candidates { result.trials.any(trial => trial.candidate == candidate) }
   claim every trial in result.trials { trial.time == plan.time }

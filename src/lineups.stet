@@ -1,7 +1,7 @@
 // Chooses which lineups to try.
 part proofs/lineups
 
-import ./plan { Lineup, Person, Plan }
+import ./plan { Lineup, Person, Plan, is_whole_crew }
 
 // Six people have 720 orders, and each person more multiplies that.
 const largest_crew_for_every_order = 6
@@ -21,13 +21,26 @@ pub fn tries_every_order(plan: Plan) -> Bool { plan.crew.size <= largest_crew_fo
 
 // Each lineup comes once, with every idea that led to it.
 pub fn candidates(plan: Plan) -> List<Candidate> {
+  proved require plan.has_whole_lineups()
+  claim every candidate in result { is_whole_crew(candidate.lineup, plan.crew) }
+
+  // The trainer's own orders are always tried.
+  claim result.any(candidate => candidate.lineup == plan.crew)
+  claim every lineup in plan.lineups { result.any(candidate => candidate.lineup == lineup) }
+
   slowest_first = by_speed(plan.crew)
   var ideas = Map<Lineup, List<Idea>>()
   ideas.get_or_insert(slowest_first, []).push(:slowest_first)
   ideas.get_or_insert(slowest_first.reversed(), []).push(:fastest_first)
   ideas.get_or_insert(by_burden(plan.crew), []).push(:most_burdened_first)
   ideas.get_or_insert(plan.crew, []).push(:as_entered)
-  for lineup in plan.lineups { ideas.get_or_insert(lineup, []).push_unique(:own) }
+  prove is_permutation(slowest_first.reversed(), plan.crew)
+  for i, lineup in plan.lineups {
+    invariant every tried, _ in ideas { is_permutation(tried, plan.crew) }
+    invariant ideas.has(plan.crew) and every own in plan.lineups[..i] { ideas.has(own) }
+
+    ideas.get_or_insert(lineup, []).push_unique(:own)
+  }
 
   others = if tries_every_order(plan) {
     every_order(slowest_first)
@@ -35,11 +48,21 @@ pub fn candidates(plan: Plan) -> List<Candidate> {
     neighbor_swaps(slowest_first)
   }
 
+  prove every lineup in others { is_permutation(lineup, plan.crew) }
   for lineup in others {
+    invariant every tried, _ in ideas { is_permutation(tried, plan.crew) }
+    invariant ideas.has(plan.crew) and every own in plan.lineups { ideas.has(own) }
+
     if not ideas.has(lineup) { ideas[lineup] = [] }
   }
 
-  ideas.map((lineup, its_ideas) => Candidate { lineup, ideas: its_ideas })
+  prove every tried, _ in ideas { is_whole_crew(tried, plan.crew) } by {
+    permutation_distinct(tried, plan.crew, person => person)
+  }
+
+  found = ideas.map((lineup, its_ideas) => Candidate { lineup, ideas: its_ideas })
+  prove every tried, _ in ideas { found.any(candidate => candidate.lineup == tried) }
+  found
 }
 
 fn by_speed(crew: [Person]) -> Lineup {
@@ -80,6 +103,8 @@ fn is_more_burdened(a: Person, b: Person) -> Bool {
 }
 
 fn every_order(people: [Person]) -> List<Lineup> {
+  claim every order in result { is_permutation(order, people) }
+
   if people.is_empty() { return [[]] }
   var orders = List<Lineup>()
   for i, first in people {
@@ -90,6 +115,8 @@ fn every_order(people: [Person]) -> List<Lineup> {
 }
 
 fn neighbor_swaps(lineup: Lineup) -> List<Lineup> {
+  claim every order in result { is_permutation(order, lineup) }
+
   List.filled_by(lineup.size - 1, i => {
     var swapped = copy lineup
     swapped.swap(i, i + 1)

@@ -45,6 +45,15 @@ pub data Plan {
   lineups: List<Lineup> = [],  // the trainer's own ideas
 } where not crew.is_empty(), time > 0
 
+// Whether a lineup has everyone in the crew exactly once, and nobody else.
+pub spec fn is_whole_crew(lineup: [Person], crew: [Person]) -> Bool {
+  is_permutation(lineup, crew) and lineup.all_distinct(person => person)
+}
+
+pub spec fn Plan.has_whole_lineups(self) -> Bool {
+  @crew.all_distinct(person => person) and every lineup in @lineups { is_whole_crew(lineup, @crew) }
+}
+
 // At an edge, what counts is the ground that the person is about to step on.
 fn Stretch.is_underfoot(self, at: Position, direction: Direction) -> Bool {
   match direction {

@@ -1,6 +1,8 @@
 // Reads a plan, which has one `word: value` on each line. README.md describes the format.
 import unicode
-import ./plan { Course, Length, Lineup, Person, Plan, Position, Speed, Stretch, Time }
+import ./plan {
+  Course, Length, Lineup, Person, Plan, Position, Speed, Stretch, Time, is_whole_crew,
+}
 import ./quantity
 
 // `line` is none if the mistake is something that the plan lacks.
@@ -15,6 +17,8 @@ fn Entry.mistake(self, message: Str) -> Mistake { Mistake { line: @line, message
 fn Entry.parts(self) -> List<Str> { @value.split(',').map(part => unicode.trim(part)) }
 
 pub fn parse(text: Str) -> Plan {
+  claim if succeeds { result.has_whole_lineups() }
+
   entries = read_entries(text)
   length = read_length(required(entries, :route))
   course = Course {
@@ -109,8 +113,12 @@ fn read_place(entry: Entry, text: Str, length: Length) -> Position {
 }
 
 fn read_crew(entries: [Entry]) -> Lineup {
+  claim if succeeds { result.all_distinct(person => person) }
+
   var crew = List<Person>(), names = Set<Text>()
   for entry in entries.filter(each => each.word is :person) {
+    invariant every member in crew { names.has(unicode.name_key(member.name)) }
+
     person = read_person(entry)
     if not names.add(unicode.name_key(person.name)) {
       fail entry.mistake("there's already someone called {person.name}")
@@ -138,8 +146,14 @@ fn read_speed(entry: Entry, text: Str) -> Speed {
 }
 
 fn read_lineup(entry: Entry, crew: [Person]) -> Lineup {
+  proved require crew.all_distinct(person => person)
+  claim if succeeds { is_whole_crew(result, crew) }
+
   var lineup = List<Person>()
   for part in entry.parts() {
+    invariant lineup.all_distinct(person => person)
+    invariant every person in lineup { crew.has(person) }
+
     name = read_name(entry, part)
     person = crew.first_where(each => unicode.name_key(each.name) == unicode.name_key(name))
       else fail entry.mistake("nobody is called {name}")

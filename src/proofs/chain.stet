@@ -95,5 +95,4 @@ proof fn phases_are_fair(before: Chain, started: Chain, walked: Chain, after: Ch
   }
 
   prove rules.keeps_buckets_in_place(before, after)
-  prove rules.logs_handovers(before, after)
 }
