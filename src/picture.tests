@@ -1,0 +1,129 @@
+// Reads the marks and dots back out of the SVG, measures them against the chart's own frame, and
+// compares them with the run that the report is made from.
+import ./chain
+import ./lineups
+import ./plan { Course, Lineup, Person, Stretch, Time }
+import ./samples { meters, walker }
+
+// A handover as a viewer reads it, in shares of the route and of the time that's shown.
+data Spot { color: Text, across: F64, when: F64 }
+
+// The text after each `opening`, up to the next one.
+fn after_each(text: Str, opening: Str) -> List<Str> { copy text.split_text(opening).list()[1..] }
+
+fn between(text: Str, opening: Str, closing: Str) -> Str {
+  (_, some(rest)) = text.cut_text(opening) else panic("there's no {opening}")
+  rest.cut_text(closing).0
+}
+
+fn number(text: Str) -> F64 { text.to_float() else panic("{text} isn't a number") }
+
+fn attribute(tag: Str, name: Str) -> F64 { number(between(tag, " {name}=\"", "\"")) }
+
+data Frame { left: F64, width: F64, height: F64 }
+
+fn chart_frame(lane: Str) -> Frame {
+  tag = lane.lines().first_where(line => line.contains(`fill="#f8fafc"`)) else panic("it has one")
+  Frame {
+    left: attribute(tag, "x"),
+    width: attribute(tag, "width"),
+    height: attribute(tag, "height"),
+  }
+}
+
+fn marks(lane: Str, playback: Playback) -> List<Spot> {
+  frame = chart_frame(lane)
+  var spots = List<Spot>()
+  for group in after_each(lane, `<g stroke="`) {
+    for mark in after_each(group, `<path class="mark"`) {
+      seconds = number(between(mark, `keyTimes="0;`, ";")) * number(between(mark, `dur="`, "s"))
+      spots.push(Spot {
+        color: group.cut('"').0,
+        across: (number(between(mark, `d="M`, " ")) - frame.left) / frame.width,
+        when: seconds * 1000.0 * F64(playback.speed) / F64(playback.shown),
+      })
+    }
+  }
+
+  spots
+}
+
+fn dots(lane: Str) -> List<Spot> {
+  frame = chart_frame(lane)
+  var spots = List<Spot>()
+  for group in after_each(lane, `<g fill="`) {
+    for dot in after_each(group.cut_text("</g>").0, "<circle") {
+      spots.push(Spot {
+        color: group.cut('"').0,
+        across: (attribute(dot, "cx") - frame.left) / frame.width,
+        when: attribute(dot, "cy") / frame.height,
+      })
+    }
+  }
+
+  spots
+}
+
+// The handovers of the whole run that fall in the time shown, pair by pair.
+fn true_spots(plan: Plan, lineup: Lineup, shown: Time) -> List<Spot> {
+  chain.run(plan.course, lineup, plan.time).handovers
+    .filter(handover => handover.time <= shown)
+    .sorted_by(handover => handover.giver)
+    .map(handover => Spot {
+      color: layout.color(plan.crew, lineup[handover.giver]),
+      across: F64(handover.at) / F64(plan.course.length),
+      when: F64(handover.time) / F64(shown),
+    })
+}
+
+// A place is written to a tenth of a pixel, in a chart of 760 by 130.
+fn expect_same(drawn: [Spot], expected: [Spot]) {
+  expect drawn.map(spot => spot.color) == expected.map(spot => spot.color)
+  for i, spot in drawn {
+    expect (spot.across - expected[i].across).abs() * 760.0 <= 0.051
+    expect (spot.when - expected[i].when).abs() * 130.0 <= 0.051
+  }
+}
+
+// Returns how many handovers there were to check.
+fn expect_true_picture(plan: Plan, playback: Playback) -> Int {
+  contest = Contest(plan, lineups.candidates(plan))
+  lanes = after_each(svg(contest, playback), `<g class="lane"`).map(lane => "{lane}")
+  expect lanes.size == contest.highlights().size
+
+  var checked = 0
+  for i, trial in contest.highlights() {
+    expected = true_spots(plan, trial.candidate.lineup, playback.shown)
+    expect_same(marks(lanes[i], playback), expected)
+    expect_same(dots(lanes[i]), expected)
+    checked += expected.size
+  }
+
+  checked
+}
+
+test "each handover has a mark and a dot, at its place and time, in the giver's color" {
+  stairs = Stretch { name: "stairs", from: meters(12), to: meters(16), percent: 50 }
+  course = Course { length: meters(30), stretches: [stairs], handover: 1000, fill: 2000 }
+  crew = [walker(1100, 1600), walker(500, 1300), walker(1600, 1900)]
+  playback = Playback { shown: each(600_000, 120_000), speed: each(1, 6, 10_000) }
+  expect expect_true_picture(Plan { course, crew, time: 600_000 }, playback) > 30
+}
+
+type Walk = Int where 300 <= it <= 3000
+type Crew = List<(Walk, Walk)> where 1 <= it.size <= 4
+type Millimeters = Int where 1000 <= it <= 20_000
+type Job = Int where 0 <= it <= 2000
+type Glimpse = Int where 1000 <= it <= 60_000
+
+test "the marks and dots are true for any crew, route and time shown" (
+  speeds: Crew,
+  length: Millimeters,
+  jobs: (Job, Job, Job),
+  shown: Glimpse,
+) {
+  course = Course { length: meters(length) / 1000, handover: jobs.0, fill: jobs.1, pour: jobs.2 }
+  crew =
+    List.filled_by(speeds.size, i => Person { ..walker(speeds[i].0, speeds[i].1), name: "P{i}" })
+  _ = expect_true_picture(Plan { course, crew, time: 60_000 }, Playback { shown, speed: 6 })
+}
