@@ -33,6 +33,14 @@ pub spec fn Trial.describes(self, chain: Chain) -> Bool {
     and @points == settling.points(chain)
 }
 
+spec fn Trial.has_settled(self) -> Bool {
+  @points.size > 0 and @points.all(point => point is :settled(_, _))
+}
+
+spec fn Trial.wins_tie_with(self, other: Trial) -> Bool {
+  if @has_settled() == other.has_settled() { @held_up < other.held_up } else { @has_settled() }
+}
+
 fn run_trial(plan: Plan, candidate: Candidate) -> Trial {
   claim result.candidate == candidate and result.time == plan.time
   claim result.describes(run(plan.course, candidate.lineup, plan.time))
@@ -54,6 +62,11 @@ pub type Contest { pub readonly plan: Plan, pub readonly trials: List<Trial> }
   claim @trials.size > 0
   claim every i in 1..@trials.size { @trials[i - 1].delivered >= @trials[i].delivered }
   claim every trial in @trials { trial.time == @plan.time }
+
+  // Of those that delivered the most, none has a better right to be first.
+  claim every trial in @trials {
+    if trial.delivered == @trials[0].delivered { not trial.wins_tie_with(@trials[0]) }
+  }
 
   // Each lineup has the whole crew, once each.
   claim every trial in @trials { is_whole_crew(trial.candidate.lineup, @plan.crew) }
@@ -94,6 +107,7 @@ pub fn Contest.recommended(self) -> read Trial {
 pub fn Contest.highlights(self) -> List<Trial> {
   claim result.first() == @recommended()
   claim every trial in result { @trials.has(trial) }
+  claim every trial in @trials { trial.candidate.ideas.is_empty() or result.has(trial) }
 
   [@recommended()] + @trials[1..].filter(trial => not trial.candidate.ideas.is_empty())
 }

@@ -25,6 +25,15 @@ test "a small crew tries every order, and a larger one swaps each pair of neighb
   for lineup in found { expect lineup.sorted_by(person => person.loaded) == crew }
 }
 
+test "a larger crew's swaps start from slowest first, however it was entered" {
+  slowest_first = List.filled_by(7, i => walker(500 + i, 1000))
+  found = candidates(plan_for(slowest_first.reversed())).map(candidate => candidate.lineup)
+  var swapped = copy slowest_first
+  i = each(0..6)
+  swapped.swap(i, i + 1)
+  expect found.has(swapped)
+}
+
 fn lineup_for(idea: Idea, crew: Lineup) -> Lineup {
   found = candidates(plan_for(crew))
   candidate = found.first_where(each => each.ideas.has(idea)) else panic("it's always tried")
