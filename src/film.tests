@@ -46,6 +46,17 @@ test "at any moment, the film shows the chain's counts, and its people in order"
   expect film.handovers == chain.handovers
 }
 
+test "a large crew's figures stay in order, and on the route" {
+  size = each(15, 40, 100)
+  lineup = List.filled_by(size, i => walker(3000 - 20 * i, 1000 + 7 * i))
+  film = record(Course { length: meters(5), handover: 100 }, lineup, 20_000)
+  for time in 0..=20_000 by 250 {
+    places = film.actors.map(actor => actor.x.at(time))
+    for i in 1..size { expect places[i - 1] < places[i] }
+    expect route_left - 0.06 <= places[0] and places[size - 1] <= route_left + route_width + 0.06
+  }
+}
+
 test "a figure's legs only move while it walks" {
   film = record(Course { length: meters(10), fill: 2000, pour: 3000 }, [walker(1000, 2000)], 21_000)
   expect film.actors[0].is_walking.keys

@@ -63,6 +63,23 @@ test "a time that's too short for any bucket is pointed out" with scenarios {
   })
 }
 
+test "handovers that are too few to judge aren't called settled or moving" with scenarios {
+  with_plan(solo + "person: Ben, loaded 0.1 m/s, empty 0.1 m/s\n", () => {
+    report = run_command("plan").stdout
+    expect report.count("too few to tell") == 2 and report.contains("too few handovers to tell")
+    expect not report.contains("settled") and not report.contains("still moving")
+  })
+}
+
+// After a handover at 0 m, Ana has reached 7 m when Ben turns around, so they meet at 8 m. From
+// there she takes 7 s to walk back and fill, which is just when he gets to 0 m.
+test "a point that swings is reported with both of its ends" with scenarios {
+  twins = solo.replace("1 min", "10 min") + "fill: 3 s\nperson: Ben, loaded 1 m/s, empty 2 m/s\n"
+  with_plan(twins, () => {
+    expect run_command("plan").stdout.contains("Ana to Ben  still moving between 0.0 m and 8.0 m\n")
+  })
+}
+
 test "a mistake in the plan exits with 1, and a missing plan with 2" with scenarios {
   with_plan(solo + "lineup: Ben", () => {
     expect run_command("plan")
@@ -81,6 +98,27 @@ test "the picture has a lane for each row of the report" with scenarios {
     expect svg.contains("Recommended: </tspan>Ben, Dev, Ana, Cleo<")
       and svg.contains(">36 delivered")
     expect read_file("bucket-chain.svg") is none
+  })
+}
+
+test "the trainer's own lineup gets a row and a lane, however it does" with scenarios {
+  with_plan(concat([stairs, "lineup: Dev, Cleo, Ben, Ana\n"]), () => {
+    row = run_command("plan").stdout
+      .lines()
+      .first_where(line => line.ends_with("your lineup"))
+      .map(line => "{line}")
+    expect row?.starts_with("Dev, Cleo, Ben, Ana ") == true
+    svg = read_file("bucket-chain.svg") else panic("it was saved")
+    expect svg.count(`class="lane"`) == 4 and svg.contains(">Dev, Cleo, Ben, Ana<")
+  })
+}
+
+test "the picture gives each person's speeds, and shows an hour at most by default" with scenarios {
+  with_plan(solo.replace("1 min", "61 min"), () => {
+    expect run_command("plan").exit_code == 0
+    svg = read_file("bucket-chain.svg") else panic("it was saved")
+    expect svg.contains(">Ana</tspan> loaded 1 m/s, empty 2 m/s<")
+    expect svg.contains("The first 1 h is shown")
   })
 }
 

@@ -16,6 +16,12 @@ test "a brief calm at the end of a long run isn't settling" {
   expect judge_places(swings + [50, 50, 50, 50, 50]) == :moving(0, 100)
 }
 
+test "exactly the last quarter of a long run is judged" {
+  expect judge_places(List.filled(30, Position(0)) + List.filled(10, Position(50)))
+    == :settled(50, 30_000)
+  expect judge_places(List.filled(31, Position(0)) + List.filled(9, Position(50))) == :moving(0, 50)
+}
+
 expect balance([:settled(5, 7000), :settled(9, 3000)]) == :settled(7000)
 expect balance([:settled(5, 7000), :moving(6, 90)]) == :unsettled
 expect balance([:moving(6, 90), :too_few]) == :too_short
