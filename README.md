@@ -63,22 +63,41 @@ it also tries every other order. With more, it tries each swap of two neighbors 
 
 ## How sure it is
 
-**Proved,** for every plan and at every step of a run:
+**Proved,** for every plan and at every step of a run. A step is one or more milliseconds.
 - Nobody passes anybody or leaves the route.
 - Nobody holds more than one bucket.
 - Buckets filled equal buckets emptied plus those being carried.
-- Filling happens only at the source, and pouring only at the far end. Someone who is giving a bucket
-  stands at the same spot as the next person, who is taking it.
-- Every lineup that's put forward is run for the plan's whole time, and none has a higher count of
-  deliveries than the recommended one.
+- A bucket counts as filled only when the first person finishes filling it at the source, and as
+  delivered only when the last finishes pouring it at the far end. In between, it only changes hands
+  when two neighbors at the same spot finish a handover. None of those jobs ends before its time.
+- Carriers only go forward and the empty-handed only go back, never faster than their own speeds.
+  Someone with a job stands still.
+- Each handover is recorded once, with its giver and place and the time that its step ended.
+
+**Proved,** of the comparison:
+- Every lineup is the whole crew, once each. The order that you entered and your own lineups are among
+  those tried.
+- Each lineup's counts are those of its own run, from the start, on the plan's course and for the plan's
+  whole time.
+- No lineup that was tried delivered more than the recommended one. Of those that delivered as many,
+  one that's judged to have settled is preferred, and then the one held up least.
+- The sorts for slowest first and most burdened first are in order, and equally burdened people stay
+  slowest first.
+
+The proofs start from the plan as it was read, and stop at the results that the report and the picture
+are made from. They don't say that the program finishes, or that anyone walks as fast as they could.
 
 **Only tested:**
-- That people move at the right speeds and jobs take the right time. Runs are compared with a separate
-  model that takes one millisecond at a time, and with the balance points that theory predicts.
-- Which lineups are put forward, that each has the whole crew, that its count is the one from its run,
-  and how ties are broken.
-- Reading the plan, judging what has settled, and the wording of the report.
-- The picture. A test plays the saved file, and checks the order of the figures, the buckets and the
-  counters in it.
+- That people keep up their full speed, slow down on a slow stretch and start and end each job on time,
+  and how long they're held up. Runs are compared with a separate model that takes one millisecond at a
+  time, and with the balance points that theory predicts.
+- The formula for a burden, which the proof shares with the code. Also which other lineups are tried
+  (every order, or the swaps), the name that each is given, and that the first tried wins a full tie.
+- That the plan is read as it was written, judging what has settled, and the wording of the report.
+- The picture. For generated plans, each mark and chart dot is compared with the run's handovers, by
+  place, time and color. A script plays the saved file for one plan, and checks its figures, buckets,
+  counters, marks, axes and captions against each other and against the printed report. No test uses a
+  browser.
 
-Arithmetic and indexes that the compiler couldn't prove safe are checked as the program runs.
+**Checked as the program runs:** the ranges of the plan's numbers, and any arithmetic and indexes that
+the compiler couldn't prove safe.

@@ -50,8 +50,7 @@ pub spec fn loses(before: Chain, after: Chain, i: Int) -> Bool {
     and after.workers[i].buckets < before.workers[i].buckets
 }
 
-// Someone with a job stands still and keeps at it. Their hands change when its time is up, and at
-// no other time.
+// Someone with a job keeps at it. Their hands change when its time is up, and at no other time.
 pub spec fn follows_jobs(before: Chain, after: Chain) -> Bool {
   after.workers.size == before.workers.size and every i in 0..before.workers.size {
     after.workers[i].activity == outcome(before, i, after.now)
