@@ -80,6 +80,30 @@ test "a point that swings is reported with both of its ends" with scenarios {
   })
 }
 
+// A plan for people who all walk alike, and so travel up and down the route in one bunch.
+fn bunch(names: [Text], route: Str, time: Str) -> Text {
+  people = names.map(name => "person: {name}, loaded 1 m/s, empty 1.5 m/s\n")
+  "route: {route}\ntime: {time}\nhandover: 1 s\n{people.join("")}"
+}
+
+const eight: List<Text> = ["A", "B", "C", "D", "E", "F", "G", "H"]
+
+test "a bunch that passes its buckets on at one end hasn't settled there" with scenarios {
+  with_plan(bunch(eight, "200 m", "10 min"), () => {
+    report = run_command("plan").stdout
+    expect report.contains("G to H  still moving between 0.6 m and 199.4 m\n")
+    expect not report.contains("settled")
+  })
+}
+
+test "handing out the first buckets at the source isn't settling there" with scenarios {
+  with_plan(bunch(eight, "200 m", "1 min"), () => {
+    report = run_command("plan").stdout
+    expect report.contains("A to B  too few handovers to tell\n")
+    expect not report.contains("settled")
+  })
+}
+
 test "a mistake in the plan exits with 1, and a missing plan with 2" with scenarios {
   with_plan(solo + "lineup: Ben", () => {
     expect run_command("plan")
