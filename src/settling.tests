@@ -1,4 +1,4 @@
-import ./plan { Course, Person }
+import ./plan { Course, Person, max_time }
 import ./samples { meters, walker }
 
 // One handover a second, from 0 s.
@@ -39,3 +39,24 @@ test "two people settle with the slower one first, and not with the faster one f
 }
 
 expect balance(points_after_an_hour([walker(800, 2000)])) == :alone
+
+type Walk = Int where 500 <= it <= 2000
+type Bunch = List<Walk> where 2 <= it.size <= 14
+type Job = Int where 0 <= it <= 1000
+
+// When nobody can get away from the person behind, the crew goes up and down the route together,
+// and every pair hands over near both of its ends. The run could be stopped after any step.
+test "a crew that travels in a bunch has no settled point, whenever it's stopped" (
+  loaded: Bunch,
+  empty: Walk,
+  jobs: (Job, Job, Job),
+) {
+  course = Course { length: meters(500), handover: jobs.0, fill: jobs.1, pour: jobs.2 }
+  var chain = Chain(course, loaded.sorted().reversed().map(speed => walker(speed, empty)))
+  while chain.emptied < 5 * loaded.size {
+    judged = chain.handovers.size
+    chain.step(max_time)
+    if chain.handovers.size == judged { continue }
+    for point in points(chain) { expect point is not :settled(_, _) }
+  }
+}
