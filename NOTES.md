@@ -30,9 +30,10 @@
   burdened keep their slowest-first order.
 - Of lineups that delivered as many, one that settled is recommended, then the one held up least, and
   then the first tried.
-- A handover point has settled if the last quarter of that pair's handovers, and at least five, lie
-  within 5% of one person's average share of the route. "Still moving" covers both a point that swings
-  forever and one that needs more time. A lineup has settled when all of its points have.
+- A handover point has settled if that pair's latest handovers lie within 5% of one person's average
+  share of the route. That's the last quarter of them, but at least five, and at least as many as
+  there are people. "Still moving" covers both a point that swings forever and one that needs more
+  time. A lineup has settled when all of its points have.
 - Numbers in a plan have a unit and at most three decimal places. Their ranges, in README.md, are ours
   and not SPEC.md's, and keep the arithmetic exact. There's no limit on the number of people.
 - Names can't hold a comma, a # or a control character, and two can't differ only in case. A `lineup:`

@@ -21,14 +21,16 @@ pub fn points(chain: Chain) -> List<Point> {
   tolerance = chain.course.length * tolerance_percent / 100 / chain.workers.size
   var by_pair = List.filled(chain.workers.size - 1, List<Handover>())
   for handover in chain.handovers { by_pair[handover.giver].push(handover) }
-  by_pair.map(handovers => judge(handovers, tolerance))
+  by_pair.map(handovers => judge(handovers, chain.workers.size, tolerance))
 }
 
 // Looks at the last quarter of a pair's handovers, so that a brief calm in a long run doesn't
 // count.
-fn judge(handovers: [Handover], tolerance: Int) -> Point {
-  if handovers.size < fewest_to_judge { return :too_few }
-  recent = handovers.last_items(max(handovers.size / 4, fewest_to_judge))
+fn judge(handovers: [Handover], crew_size: Int, tolerance: Int) -> Point {
+  // In a bunch, as at the start, a pair can pass on a bucket for each of the others at one spot.
+  fewest = max(fewest_to_judge, crew_size)
+  if handovers.size < fewest { return :too_few }
+  recent = handovers.last_items(max(handovers.size / 4, fewest))
   last = handovers[handovers.size - 1]
   var low = last.at, high = last.at, since = last.time
   for handover in recent {

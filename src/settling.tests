@@ -2,14 +2,22 @@ import ./plan { Course, Person, max_time }
 import ./samples { meters, walker }
 
 // One handover a second, from 0 s.
-fn judge_places(places: [Position]) -> Point {
-  judge(List.filled_by(places.size, i => Handover { giver: 0, at: places[i], time: i * 1000 }), 10)
+fn judge_places(places: [Position], crew_size: Int = 2) -> Point {
+  handovers = List.filled_by(places.size, i => Handover { giver: 0, at: places[i], time: i * 1000 })
+  judge(handovers, crew_size, 10)
 }
 
 expect judge_places([50, 50, 50, 50]) == :too_few
 expect judge_places([50, 50, 50, 50, 50]) == :settled(50, 0)
 expect judge_places([0, 90, 45, 55, 48, 51, 50]) == :settled(50, 2000)
 expect judge_places([0, 90, 44, 55, 48, 51, 50]) == :moving(44, 55)
+
+test "a large crew's point is judged on as many handovers as there are people" {
+  calm = List.filled(7, Position(50))
+  expect judge_places(calm, crew_size: 8) == :too_few
+  expect judge_places([Position(0)] + calm, crew_size: 8) == :moving(0, 50)
+  expect judge_places([Position(0), 50] + calm, crew_size: 8) == :settled(50, 1000)
+}
 
 test "a brief calm at the end of a long run isn't settling" {
   swings = List.filled_by(35, i => Position(i % 2 * 100))
