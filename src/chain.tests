@@ -49,6 +49,11 @@ test "a fast carrier has to follow a slow one" {
   expect chain.held_up == 1000 + 18_500
 }
 
+// At these speeds, the last stride to each end is a short one.
+test "reaching an end of the route isn't being held up" {
+  expect run(Course { length: meters(1) }, [walker(7000, 7000)], 600_000).held_up == 0
+}
+
 // Once a chain is in balance, each person's round trip takes the same time. So each one covers a
 // share of the route that's in proportion to 1 / (1 / loaded + 1 / empty): here 1, 2 and 3.
 test "slowest first settles where the theory of bucket brigades says" {
