@@ -158,10 +158,12 @@ fn Chain.start_job(edit self, i: Size) {
 fn Chain.walk(edit self, duration: Time) {
   claim @now == old @now + duration and @continues(old self)
   claim @has_walked(old self, duration, 0, @workers.size)
+  claim rules.blames_only_neighbors(old self, self)
 
   // Whoever leads moves first, so that a follower can keep up.
   for i in reverse 0..@workers.size {
     invariant @has_walked(old self, duration, i, 0)
+    invariant @has_blamed_neighbors(old self, i, 0)
 
     @carry(i, duration)
   }
@@ -169,6 +171,7 @@ fn Chain.walk(edit self, duration: Time) {
   for i in 0..@workers.size {
     // Every carrier has moved by now.
     invariant @has_walked(old self, duration, 0, i)
+    invariant @has_blamed_neighbors(old self, 0, i)
 
     @walk_back(i, duration)
   }

@@ -16,6 +16,7 @@ pub spec fn is_fair_step(before: Chain, after: Chain) -> Bool {
     and follows_jobs(before, after)
     and keeps_to_speeds(before, after)
     and logs_handovers(before, after)
+    and blames_only_neighbors(before, after)
 }
 
 // Rule 4 of NOTES.md, as an onlooker would check it, who sees only places, hands and counts.
@@ -87,6 +88,12 @@ pub spec fn logs_handovers(before: Chain, after: Chain) -> Bool {
     and every i in 0..pairs {
       added.count(entry => entry.giver == i) == Int(loses(before, after, i))
     }
+}
+
+// Time only counts as held up in a step that leaves someone up against a neighbor.
+pub spec fn blames_only_neighbors(before: Chain, after: Chain) -> Bool {
+  after.held_up == before.held_up
+    or any i in 1..after.workers.size { after.workers[i - 1].at == after.workers[i].at }
 }
 
 // What the worker at i does in the next step. Whoever is in place starts a job, for its whole time.

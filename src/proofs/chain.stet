@@ -3,7 +3,7 @@
 part of chain
 
 spec fn Chain.has_started_jobs(self, before: Chain, count: Int) -> Bool {
-  @has_counts_of(before) and every i, worker in @workers {
+  @has_counts_of(before) and @held_up == before.held_up and every i, worker in @workers {
     has_started = i < count or (i == count and rules.meets_next(before, i - 1))
     worker.at == before.workers[i].at
       and worker.activity
@@ -25,6 +25,14 @@ spec fn Chain.has_walked(self, before: Chain, ticks: Int, first_carrier: Int, co
   }
 }
 
+// Whoever has been held up so far is still next to the neighbor who was in the way.
+spec fn Chain.has_blamed_neighbors(self, before: Chain, first_carrier: Int, count: Int) -> Bool {
+  @held_up == before.held_up or any i in 1..@workers.size {
+    @workers[i - 1].at == @workers[i].at
+      and (i < count or (i > first_carrier and @workers[i - 1].activity is :carrying))
+  }
+}
+
 spec fn Chain.has_counts_of(self, before: Chain) -> Bool {
   @filled == before.filled
     and @emptied == before.emptied
@@ -39,6 +47,7 @@ spec fn Chain.has_finished_jobs(self, before: Chain, count: Int) -> Bool {
     and before.workers[count - 1].activity is :pouring(_)
   @filled == before.filled + Int(has_filled)
     and @emptied == before.emptied + Int(has_poured)
+    and @held_up == before.held_up
     and @workers.size == before.workers.size
     and every i, worker in @workers {
       was = before.workers[i]
@@ -81,6 +90,7 @@ spec fn Chain.is_due_to_give(self, i: Int) -> Bool {
 proof fn phases_are_fair(before: Chain, started: Chain, walked: Chain, after: Chain) {
   require started.has_started_jobs(before, before.workers.size)
   require walked.has_walked(started, walked.now - before.now, 0, before.workers.size)
+  require rules.blames_only_neighbors(started, walked)
   require after.has_finished_jobs(walked, before.workers.size),
     after.has_logged(walked, before.workers.size)
   require started.continues(before), after.continues(before), after.now == walked.now
