@@ -73,6 +73,7 @@ it also tries every other order. With more, it tries each swap of two neighbors 
 - Carriers only go forward and the empty-handed only go back, never faster than their own speeds.
   Someone with a job stands still.
 - Each handover is recorded once, with its giver and place and the time that its step ended.
+- Time only counts as held up in a step that ends with two neighbors at the same spot.
 
 **Proved,** of the comparison:
 - Every lineup is the whole crew, once each. The order that you entered and your own lineups are among

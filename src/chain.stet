@@ -28,7 +28,7 @@ pub type Chain {
   pub readonly emptied: Int = 0,
   pub readonly handovers: List<Handover> = [],
 
-  // The milliseconds, added up over the crew, in which someone couldn't take a full stride.
+  // The milliseconds, added up over the crew, in which a neighbor cut someone's stride short.
   pub readonly held_up: Int = 0,
 }
   // Nobody passes anybody, or leaves the route.
@@ -187,7 +187,7 @@ fn Chain.carry(edit self, i: Size, duration: Time) {
   at = @workers[i].at
   goal = at + @course.stride(@workers[i].person, at, :forward) * duration
   @workers[i].at = min(goal, @limit_ahead(i))
-  if @workers[i].at != goal { @held_up += duration }
+  if @workers[i].at != goal and i + 1 < @workers.size { @held_up += duration }
 }
 
 fn Chain.walk_back(edit self, i: Size, duration: Time) {
@@ -198,7 +198,7 @@ fn Chain.walk_back(edit self, i: Size, duration: Time) {
   at = @workers[i].at
   goal = at - @course.stride(@workers[i].person, at, :back) * duration
   @workers[i].at = max(goal, @limit_behind(i))
-  if @workers[i].at != goal { @held_up += duration }
+  if @workers[i].at != goal and i > 0 { @held_up += duration }
 }
 
 fn Chain.limit_ahead(self, i: Size) -> Position {

@@ -44,7 +44,7 @@ fn Model.walk(edit self, course: Course, lineup: [Person]) {
     wanted = model_stride(course, lineup[i].loaded, @walkers[i].at)
     room = (@walkers.get(i + 1)?.at else course.length) - @walkers[i].at
     @walkers[i].at += min(wanted, room)
-    if room < wanted { @held_up += 1 }
+    if room < wanted and @walkers.get(i + 1)?.at == @walkers[i].at { @held_up += 1 }
   }
 
   for i in 0..lineup.size {
@@ -52,7 +52,7 @@ fn Model.walk(edit self, course: Course, lineup: [Person]) {
     wanted = model_stride(course, lineup[i].empty, @walkers[i].at - 1)
     room = @walkers[i].at - (@walkers.get(i - 1)?.at else 0)
     @walkers[i].at -= min(wanted, room)
-    if room < wanted { @held_up += 1 }
+    if room < wanted and @walkers.get(i - 1)?.at == @walkers[i].at { @held_up += 1 }
   }
 }
 
