@@ -104,6 +104,20 @@ test "handing out the first buckets at the source isn't settling there" with sce
   })
 }
 
+test "a point that moves by a few centimeters is reported with two different ends" with scenarios {
+  plan = """
+    route: 3 m
+    time: 1 min
+    handover: 1 s
+    person: Ana, loaded 0.8 m/s, empty 2 m/s
+    person: Ben, loaded 0.9 m/s, empty 2 m/s
+    person: Cleo, loaded 1.5 m/s, empty 2 m/s
+    """
+  with_plan(plan, () => {
+    expect run_command("plan").stdout.contains("still moving between 1.46 m and 1.51 m\n")
+  })
+}
+
 test "a mistake in the plan exits with 1, and a missing plan with 2" with scenarios {
   with_plan(solo + "lineup: Ben", () => {
     expect run_command("plan")
