@@ -4,6 +4,9 @@ import ./plan { Percent, Position, Speed, Time, nanometers_per_meter }
 
 type Thousandths = Decimal(3)
 
+// The ninth decimal of a meter is a nanometer.
+pub type Decimals = Int where 1 <= it <= 9
+
 const nanometers_per_millimeter = nanometers_per_meter / 1000
 
 // Reads a number such as "1.25 m" as 1250.
@@ -37,9 +40,18 @@ fn plain(count: Int) -> Text { Thousandths.units(count).text().without_trailing_
 // A distance as it was entered.
 pub fn distance_text(at: Position) -> Text { "{plain(at / nanometers_per_millimeter)} m" }
 
-// A distance that was measured, to a tenth of a meter.
-pub fn rounded_distance_text(at: Position) -> Text {
-  "{(F64(at) / F64(nanometers_per_meter)).to_fixed(1)} m"
+// A distance that was measured.
+pub fn rounded_distance_text(at: Position, decimals: Decimals = 1) -> Text {
+  "{(F64(at) / F64(nanometers_per_meter)).to_fixed(decimals)} m"
+}
+
+// Two different distances, with as many decimals as it takes to tell them apart.
+pub fn distinct_distance_texts(a: Position, b: Position) -> (Text, Text) {
+  require a != b
+
+  var decimals: Decimals = 1
+  while rounded_distance_text(a, decimals) == rounded_distance_text(b, decimals) { decimals += 1 }
+  (rounded_distance_text(a, decimals), rounded_distance_text(b, decimals))
 }
 
 pub fn speed_text(speed: Speed) -> Text { "{plain(speed)} m/s" }

@@ -83,7 +83,9 @@ fn point_text(point: Point) -> Text {
   match point {
     :too_few => "too few handovers to tell"
     :settled(at, since) => "settled at {rounded_distance_text(at)} by {clock_text(since)}"
-    :moving(low, high) =>
-      "still moving between {rounded_distance_text(low)} and {rounded_distance_text(high)}"
+    :moving(low, high) => {
+      (from, to) = quantity.distinct_distance_texts(low, high)
+      "still moving between {from} and {to}"
+    }
   }
 }
