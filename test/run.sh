@@ -34,3 +34,9 @@ expect_text err 'no such file or folder'
 
 expect_exit 0 "$PROGRAM" --help
 expect_text out usage
+
+# The picture can be printed, to a file or down a pipe, and is then all that's on standard output.
+expect_exit 0 "$PROGRAM" plan -o /dev/stdout
+cmp out bucket-chain.svg
+expect_text err 'Recommended: Slow, Fast'
+"$PROGRAM" plan -o /dev/stdout 2> err | cmp - bucket-chain.svg
