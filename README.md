@@ -32,7 +32,7 @@ Open bucket-chain.svg in a browser. It has a lane for each row of that table.
 
 | Option | What it does |
 |-|-|
-| `-o FILE` | Saves the picture there. |
+| `-o FILE` | Saves the picture there. With `/dev/stdout` it's printed, and the report goes to standard error. |
 | `--speed N` | Plays N times faster than life. The default is 6. |
 | `--show MINUTES` | Draws at most this much of the run. The default is 60. With dozens of people, lower it, or the file runs to tens of megabytes. |
 | `--all` | Lists every lineup that was tried. |

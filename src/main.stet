@@ -48,11 +48,21 @@ fn run(options: Options) {
   contest = Contest(plan, lineups.candidates(plan))
   playback = Playback { shown: min(plan.time, options.show * 60_000), speed: options.speed }
   svg = picture.svg(contest, playback)
+  is_printed = io.is_same_file(out, "/dev/stdout") catch e { fail Failure.write_failed("{e}") }
   io.save_or_print(out, add => add(svg)) catch e { fail Failure.write_failed("{e}") }
 
   saved = "\nSaved the picture as {options.out?.text() else default_out}\n"
-  io.with_stdout(add => add(report.text(contest, options.all) + saved)) catch e {
-    fail Failure.write_failed("the report is incomplete: {e.text()}")
+  print_report(report.text(contest, options.all) + saved, is_printed)
+}
+
+// If the picture has taken standard output, the report goes to standard error.
+fn print_report(text: Str, is_stdout_taken: Bool) {
+  if is_stdout_taken {
+    :done = Stderr.write(text) else fail Failure.write_failed("the report is incomplete")
+  } else {
+    io.with_stdout(add => add(text)) catch e {
+      fail Failure.write_failed("the report is incomplete: {e.text()}")
+    }
   }
 }
 
