@@ -168,6 +168,15 @@ test "--show shortens the picture, and not the contest" with scenarios {
   })
 }
 
+test "long names that begin alike keep their ends above the figures" with scenarios {
+  with_plan(bunch(["Volunteer 1", "Volunteer 11"], "30 m", "1 min"), () => {
+    expect run_command("plan").exit_code == 0
+    svg = read_file("bucket-chain.svg") else panic("it was saved")
+    labels = svg.lines().filter(line => line.contains(`stroke="none">`))
+    expect labels[0].ends_with(" 1</text>") and labels[1].ends_with(" 11</text>")
+  })
+}
+
 test "a name can't become markup" with scenarios {
   with_plan(solo.replace("Ana", "<b>&"), () => {
     expect run_command("plan").exit_code == 0
