@@ -127,3 +127,29 @@ test "the marks and dots are true for any crew, route and time shown" (
     List.filled_by(speeds.size, i => Person { ..walker(speeds[i].0, speeds[i].1), name: "P{i}" })
   _ = expect_true_picture(Plan { course, crew, time: 60_000 }, Playback { shown, speed: 6 })
 }
+
+const name_parts: List<Text> = ["A", "B", "1", "Volunteer ", "Christopher ", "消防団員", "…"]
+
+type Part = Int where 0 <= it <= 6
+type Name = List<Part> where 1 <= it.size <= 5
+type Names = List<Name> where 1 <= it.size <= 4
+
+fn texts_after(text: Str, tag: Str) -> List<Text> {
+  after_each(text, tag).map(rest => "{rest.cut('<').0}")
+}
+
+fn are_distinct(labels: [Text]) -> Bool { Set.of(labels).size == labels.size }
+
+test "no two people have the same label, in the legend or in a lane" (drawn: Names) {
+  names = Set.of(drawn.map(parts => parts.map(part => name_parts[part]).join(""))).keys()
+  crew = names.map(name => Person { ..walker(1000, 2000), name })
+  plan = Plan { course: Course { length: meters(10) }, crew, time: 1000 }
+  picture = svg(Contest(plan, lineups.candidates(plan)), Playback { shown: 1000, speed: 1 })
+
+  in_legend = texts_after(picture, `<tspan font-weight="700" fill="#1e293b">`)
+  expect in_legend.size == crew.size and are_distinct(in_legend)
+  for lane in after_each(picture, `<g class="lane"`) {
+    on_figures = texts_after(lane, `stroke="none">`)
+    expect on_figures.size == crew.size and are_distinct(on_figures)
+  }
+}
