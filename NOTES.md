@@ -39,6 +39,8 @@
 - Names can't hold a comma, a # or a control character, and two can't differ only in case. A `lineup:`
   names everyone once.
 - The picture replaces an existing file, unless that file is the plan.
+- The picture shortens long names, but never so that two people have the same label. A lane's heading
+  is cut at 60 columns, and colors repeat after ten people.
 - Figures that meet or queue are drawn side by side, a little away from their true spot. Marks are
   always at the true spot.
 - The results in each lane's corner are for the whole run, even if `--show` cuts the picture short.

@@ -1,20 +1,26 @@
 // Draws a worker. Here and elsewhere, an attribute's own value is the one that it ends with, so
 // that a viewer that can't animate shows the end of the run.
 import markup
-import unicode
 import ./animation { Playback }
 import ./film { Actor }
 import ./layout { ground, pixels }
 
 // `place` is the worker's place in the lineup. Neighbors' names are at different heights, so that
 // both can be read when they meet.
-pub fn draw(actor: Actor, place: Int, scale: F64, color: Str, playback: Playback) -> Html {
+pub fn draw(
+  actor: Actor,
+  label: Str,
+  place: Int,
+  scale: F64,
+  color: Str,
+  playback: Playback,
+) -> Html {
   facing = if actor.buckets.last() == 1 { 1 } else { -1 }
   """
     <g class="worker" transform="translate({pixels(actor.x.last())} 0)">{playback.glide_across(actor.x)}
       <title>{actor.person.name}</title>
       <g transform="translate(0 {ground}) scale({scale.to_fixed(3)})" stroke="{color}" stroke-width="3" stroke-linecap="round" fill="none">
-        <text y="{-50 - place % 2 * 12}" text-anchor="middle" font-size="11" font-weight="700" fill="{color}" stroke="none">{unicode.truncate(actor.person.name, 10)}</text>
+        <text y="{-50 - place % 2 * 12}" text-anchor="middle" font-size="11" font-weight="700" fill="{color}" stroke="none">{label}</text>
         {legs(actor, playback)}
         <g transform="scale({facing} 1)">{playback.mirror_while(actor.buckets, 0)}
           <circle cx="1" cy="-40" r="5.5" fill="{color}" stroke="none"/>

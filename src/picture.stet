@@ -6,6 +6,7 @@ import ./chain { Handover }
 import ./contest { Contest, Trial }
 import ./figure
 import ./film { Film }
+import ./labels
 import ./layout { chart_height, chart_top, ground, lane_height, margin, pixels, width, x_of }
 import ./plan { Plan }
 import ./quantity { speed_text, time_text }
@@ -17,6 +18,10 @@ const legend_top = 104
 const legend_columns = 3
 const legend_row_height = 20
 const lane_gap = 14
+
+// The room for a name, in columns of text.
+const legend_name_width = 18
+const figure_name_width = 10
 
 pub fn svg(contest: Contest, playback: Playback) -> Text {
   require playback.shown <= contest.plan.time
@@ -68,13 +73,14 @@ fn heading(contest: Contest, playback: Playback) -> Html {
 }
 
 fn legend(plan: Plan) -> List<Html> {
+  names = labels.short_names(plan.crew, legend_name_width)
   var entries = List<Html>()
   for i, person in plan.crew {
     x = margin + i % legend_columns * (width - 2 * margin) / legend_columns
     y = legend_top + i / legend_columns * legend_row_height
     entries.push("""
       <circle cx="{x + 5}" cy="{y - 4}" r="5" fill="{layout.color(plan.crew, person)}"/>
-      <text x="{x + 15}" y="{y}" font-size="11" fill="#475569"><tspan font-weight="700" fill="#1e293b">{unicode.truncate(person.name, 18)}</tspan> loaded {speed_text(person.loaded)}, empty {speed_text(person.empty)}</text>
+      <text x="{x + 15}" y="{y}" font-size="11" fill="#475569"><tspan font-weight="700" fill="#1e293b">{names[person]}</tspan> loaded {speed_text(person.loaded)}, empty {speed_text(person.empty)}</text>
       """)
   }
 
@@ -98,9 +104,11 @@ fn card(trial: Trial, is_recommended: Bool) -> Html {
 fn scene(plan: Plan, run: Film, playback: Playback) -> Html {
   var marks = List<Html>(), lines = List<Html>(), figures = List<Html>()
   by_giver = run.handovers.group_by(handover => handover.giver)
+  names = labels.short_names(plan.crew, figure_name_width)
+  scale = layout.figure_scale(run.actors.size)
   for i, actor in run.actors {
     color = layout.color(plan.crew, actor.person)
-    figures.push(figure.draw(actor, i, layout.figure_scale(run.actors.size), color, playback))
+    figures.push(figure.draw(actor, names[actor.person], i, scale, color, playback))
     if by_giver.get(i) is some(handovers) {
       marks.push(route_marks(plan, handovers, color, playback))
       lines.push(chart_line(plan, handovers, color, playback))
