@@ -163,7 +163,6 @@ fn Chain.walk(edit self, duration: Time) {
   // Whoever leads moves first, so that a follower can keep up.
   for i in reverse 0..@workers.size {
     invariant @has_walked(old self, duration, i, 0)
-    invariant @has_blamed_neighbors(old self, i, 0)
 
     @carry(i, duration)
   }
@@ -171,7 +170,7 @@ fn Chain.walk(edit self, duration: Time) {
   for i in 0..@workers.size {
     // Every carrier has moved by now.
     invariant @has_walked(old self, duration, 0, i)
-    invariant @has_blamed_neighbors(old self, 0, i)
+    invariant @has_blamed_neighbors(old self, i)
 
     @walk_back(i, duration)
   }

@@ -26,10 +26,9 @@ spec fn Chain.has_walked(self, before: Chain, ticks: Int, first_carrier: Int, co
 }
 
 // Whoever has been held up so far is still next to the neighbor who was in the way.
-spec fn Chain.has_blamed_neighbors(self, before: Chain, first_carrier: Int, count: Int) -> Bool {
+spec fn Chain.has_blamed_neighbors(self, before: Chain, count: Int) -> Bool {
   @held_up == before.held_up or any i in 1..@workers.size {
-    @workers[i - 1].at == @workers[i].at
-      and (i < count or (i > first_carrier and @workers[i - 1].activity is :carrying))
+    @workers[i - 1].at == @workers[i].at and (i < count or @workers[i - 1].activity is :carrying)
   }
 }
 
