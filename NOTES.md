@@ -6,6 +6,12 @@
 - **What does a slow stretch do?** It cuts everyone's speed to the same percentage, in both
   directions. Stairs that are slower up than down can't be described.
 - **Is the handover time each person's own?** There's one for the whole crew, and it stops both people.
+- **Should a large crew try more orders?** Above six people only a few are tried, and the report says
+  so. On 4 of 20 drawn crews of seven, an order that wasn't tried delivered one bucket more, in about 80.
+- **Should a plan that's slow to run be refused?** None is. A hundred people for an hour take about
+  15 s and make a picture of 150 MB. Two hundred take over a minute, and so do six on 1 m for 24 h.
+- **Where should crowded labels go?** Each slow stretch is named above its middle, so the names of
+  two flights of stairs and their landing print over each other. So do long names in a queue.
 
 ## Rules that must always hold
 1. Nobody passes anybody, and nobody leaves the route.
