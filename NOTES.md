@@ -1,15 +1,6 @@
 # Notes
 
 ## Open questions
-- **Where do empty buckets go?** SPEC.md has people "walk back to take the next bucket", so they walk
-  back empty-handed, and the source never runs out of buckets.
-- **What does a slow stretch do?** It cuts everyone's speed to the same percentage, in both
-  directions. Stairs that are slower up than down can't be described.
-- **Is the handover time each person's own?** There's one for the whole crew, and it stops both people.
-- **Should a large crew try more orders?** Above six people only a few are tried, and the report says
-  so. On 4 of 20 drawn crews of seven, an order that wasn't tried delivered one bucket more, in about 80.
-- **Should a plan that's slow to run be refused?** None is. A hundred people for an hour take about
-  15 s and make a picture of 150 MB. Two hundred take over a minute, and so do six on 1 m for 24 h.
 - **Where should crowded labels go?** Each slow stretch is named above its middle, so the names of
   two flights of stairs and their landing print over each other. So do long names in a queue.
 
@@ -25,12 +16,18 @@
 
 ## Other rules
 - Everyone starts at the source with empty hands, so a short run includes the time to spread out.
+- People walk back empty-handed, and the source never runs out of buckets.
+- There's one handover time for the whole crew, and it stops both people.
 - A bucket counts as filled when filling ends, and as delivered when pouring ends. During a handover
   it's still the giver's.
 - Someone who catches up with a neighbor follows at that neighbor's speed, or waits while they're busy.
   People take up no room on the route.
 - The clock ticks in milliseconds. A job of 0 s, or a `fill:` or `pour:` that's left out, takes one tick.
-- Where slow stretches overlap, the slowest one counts.
+- A stretch slows everyone to the same percentage, in both directions. Where stretches overlap, the
+  slowest one counts.
+- A crew of more than six tries only the orders that README.md lists, and the report says that it's
+  not every order. One that wasn't tried may deliver more.
+- No plan is refused for being slow to run.
 - Slowest first goes by loaded speed, then by empty speed, and then by the order of entry.
 - Most burdened first goes by 1 / loaded - 1 / empty, compared exactly. People who are equally
   burdened keep their slowest-first order.

@@ -61,6 +61,15 @@ it also tries every other order. With more, it tries each swap of two neighbors 
 
 *Held up* is the share of the crew's time that's spent slowed or stopped by a neighbor.
 
+**Some plans are slow.** A large crew, a long time on a short route, or dozens of stretches can take a
+minute or more, and no plan is refused for that. These were measured on four cores:
+
+| Plan | Takes |
+|-|-|
+| 100 people on 100 m for 1 h | 20 s, and the picture is 180 MB |
+| 6 people on 1 m for 24 h, with handovers of 0 s | 3 min |
+| 6 people on 200 m for 24 h, with 36 stretches | 2 min |
+
 ## How sure it is
 
 **Proved,** for every plan and at every step of a run. A step is one or more milliseconds.
