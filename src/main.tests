@@ -1,5 +1,6 @@
 // These tests run the real main on a simulated machine.
 import server/scenarios { CommandResult, read_file, run_command, write_file }
+import ./samples { crowded }
 
 const stairs: [u8] = embed "../examples/stairs.txt"
 
@@ -34,6 +35,13 @@ test "the example's report" with scenarios {
     """
   with_plan(stairs, () => {
     expect run_command("plan") == CommandResult { stdout: expected + "\n" }
+  })
+}
+
+test "the reports of five crowded plans" with scenarios {
+  name = each("landing", "twelve", "harbor", "north", "flights")
+  with_plan(crowded("{name}.plan"), () => {
+    expect run_command("plan") == CommandResult { stdout: crowded("{name}.report") }
   })
 }
 

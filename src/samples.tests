@@ -6,3 +6,11 @@ pub fn meters(count: Int) -> Int { count * nanometers_per_meter }
 pub fn walker(loaded: Speed, empty: Speed) -> Person {
   Person { name: "{loaded}/{empty}", loaded, empty }
 }
+
+const crowded_files = embed "../test/crowded/"
+
+// A plan whose picture has little room for its labels, or that plan's report.
+pub fn crowded(file: Str) -> Text {
+  (_, bytes) = crowded_files.first_where(each => each.0 == file) else panic("there's no {file}")
+  bytes.utf8_lossy()
+}

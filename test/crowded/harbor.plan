@@ -1,0 +1,10 @@
+route: 50 m
+time: 10 min
+handover: 1 s
+fill: 2 s
+pour: 1.5 s
+person: Ana, loaded 1.1 m/s, empty 1.6 m/s
+person: Ben, loaded 0.5 m/s, empty 1.3 m/s
+person: Cleo, loaded 1.6 m/s, empty 1.9 m/s
+slow: slippery steps up from the old harbor wall, 0 m to 1 m, 40%
+slow: narrow ladder up to the tank on the roof, 49 m to 50 m, 20%
