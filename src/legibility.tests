@@ -1,11 +1,12 @@
 // Checks that a class can read the picture, within the limits that README.md gives.
+import unicode
 import ./animation { Playback }
 import ./contest { Contest }
 import ./lineups
 import ./picture
-import ./plan { Plan }
+import ./plan { Course, Percent, Person, Plan, Speed, Stretch }
 import ./plan_file
-import ./samples { crowded }
+import ./samples { crowded, meters }
 import ./viewer { Label, View }
 
 // A picture, and the contest that it should show.
@@ -18,10 +19,84 @@ fn draw(plan: Plan, speed: Int = 6) -> Drawn {
 
 fn draw_crowded(name: Str) -> Drawn { draw(plan_file.parse(crowded("{name}.plan"))) }
 
+table Alphabet | letters: Str {
+  ordinary     | "lexandra de la Cruz"
+  narrow       | "i"
+  wide         | "W"
+  chinese      | "消防"
+}
+
+type Columns = Int where 1 <= it <= 50
+type FewColumns = Int where 1 <= it <= 14
+
+// Short names have a case of their own so that they're drawn often.
+type Spelling = short(Alphabet, FewColumns) | any_length(Alphabet, Columns)
+
+// Each index has its own first letter.
+fn Spelling.name_for(self, index: Int) -> Text {
+  (alphabet, columns): (Alphabet, Int) = match self {
+    :short(letters, few) => (letters, few)
+    :any_length(letters, many) => (letters, many)
+  }
+
+  unicode.truncate("{Char('A' + u8(index))}{alphabet.letters.repeat(columns)}", columns, "").trim()
+}
+
+// In fortieths of the route, so that stretches often touch.
+type Spot = Int where 0 <= it < 40
+type Crew = List<(Spelling, Speed, Speed)> where 1 <= it.size <= 14
+type Stretches = List<(Spelling, Spot, Spot, Percent)> where it.size <= 12
+type Meters = Int where 1 <= it <= 10_000
+
+data Sketch { crew: Crew, stretches: Stretches, route: Meters }
+
+fn Sketch.plan(self) -> Plan {
+  length = meters(@route)
+  var crew = List<Person>(), stretches = List<Stretch>()
+  for i, (spelling, loaded, empty) in @crew {
+    crew.push(Person { name: spelling.name_for(i), loaded, empty })
+  }
+
+  for i, (spelling, a, b, percent) in @stretches {
+    (from, to) = (length / 40 * min(a, b), length / 40 * (max(a, b) + 1))
+    stretches.push(Stretch { name: spelling.name_for(i), from, to, percent })
+  }
+
+  Plan { course: Course { length, stretches, handover: 200 }, crew, time: 5000 }
+}
+
 fn is_stretch(label: Label) -> Bool { label.color == "#92400e" }
 
 test "stretches that touch, overlap or lie at an end have clear labels" {
   for lane in draw_crowded(each("landing", "twelve", "harbor", "flights")).view.lanes {
     expect lane.faults(is_stretch) == []
   }
+}
+
+// Each stretch has its whole label, right above a bracket of its own from its start to its end.
+fn Drawn.expect_clear_stretches(self) {
+  course = @contest.plan.course
+  for lane in @view.lanes {
+    expect lane.faults(is_stretch) == []
+    labels = lane.labels.filter(is_stretch)
+    brackets = lane.shapes.filter(shape => shape.0 == "bracket").map(shape => shape.1)
+    expect labels.size == course.stretches.size and brackets.size == labels.size
+    for stretch in course.stretches {
+      i = labels.find_where(label => label.text == "{stretch.name} {stretch.percent}%")
+        else panic("{stretch.name} has no label")
+      (area, bracket) = (labels[i].area, brackets[i])
+      expect area.left <= (bracket.left + bracket.right) / 2.0 <= area.right
+      expect 0.0 <= bracket.top - area.bottom <= 2.0
+      for (x, at) in [(bracket.left, stretch.from), (bracket.right, stretch.to)] {
+        expect (x - 120.0 - 760.0 * F64(at) / F64(course.length)).abs() <= 0.051
+      }
+
+      expect not lane.labels.any(label => label.area.touches(bracket))
+      expect not brackets[..i].any(other => other.touches(bracket))
+    }
+  }
+}
+
+test "every stretch can be read, and shows where it starts and ends" (sketch: Sketch) {
+  draw(sketch.plan()).expect_clear_stretches()
 }
