@@ -1,8 +1,7 @@
 # Notes
 
 ## Open questions
-- **Where should crowded labels go?** Each slow stretch is named above its middle, so the names of
-  two flights of stairs and their landing print over each other. So do long names in a queue.
+- **Where should crowded labels go?** Long names in a queue print over each other.
 
 ## Rules that must always hold
 1. Nobody passes anybody, and nobody leaves the route.
@@ -44,6 +43,8 @@
 - The picture replaces an existing file, unless that file is the plan.
 - The picture shortens long names, but never so that two people have the same label. A lane's heading
   is cut at 60 columns, and colors repeat after ten people.
+- Each stretch has its whole name and percentage above a bracket from its start to its end. Those that
+  would crowd each other go in rows, shortest stretch first, and the lane grows to hold them.
 - Figures that meet or queue are drawn side by side, a little away from their true spot. Marks are
   always at the true spot.
 - The results in each lane's corner are for the whole run, even if `--show` cuts the picture short.

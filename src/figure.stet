@@ -3,7 +3,10 @@
 import markup
 import ./animation { Playback }
 import ./film { Actor }
-import ./layout { ground, pixels }
+import ./layout { pixels }
+
+// How far the figures and their names reach above the ground.
+pub const headroom = 76
 
 // `place` is the worker's place in the lineup. Neighbors' names are at different heights, so that
 // both can be read when they meet.
@@ -19,7 +22,7 @@ pub fn draw(
   """
     <g class="worker" transform="translate({pixels(actor.x.last())} 0)">{playback.glide_across(actor.x)}
       <title>{actor.person.name}</title>
-      <g transform="translate(0 {ground}) scale({scale.to_fixed(3)})" stroke="{color}" stroke-width="3" stroke-linecap="round" fill="none">
+      <g transform="scale({scale.to_fixed(3)})" stroke="{color}" stroke-width="3" stroke-linecap="round" fill="none">
         <text y="{-50 - place % 2 * 12}" text-anchor="middle" font-size="11" font-weight="700" fill="{color}" stroke="none">{label}</text>
         {legs(actor, playback)}
         <g transform="scale({facing} 1)">{playback.mirror_while(actor.buckets, 0)}

@@ -1,4 +1,5 @@
 // Where things go in the picture, in pixels, and their colors.
+import unicode
 import ./plan { Course, Person, Position }
 
 pub const width = 1000
@@ -7,12 +8,17 @@ pub const margin = 24
 pub const route_left = 120.0
 pub const route_width = 760.0
 
-// These are measured from the top of a lane, which shows one lineup.
+// A lane shows one lineup, and its text stays between these.
+pub const text_left = margin + 16
+pub const text_right = width - text_left
+
+// This is measured from the top of a lane.
 pub const tally_baseline = 59
-pub const ground = 156
-pub const chart_top = 176
+
+// These are measured from a lane's ground, which is as far down as its labels need.
+pub const chart_top = 20
 pub const chart_height = 130
-pub const lane_height = 334
+pub const lane_bottom = 178
 
 const palette: List<Text> = [
   "#d1495b", "#2a9d8f", "#7b52ab", "#d98a00", "#3d5a80",
@@ -36,6 +42,22 @@ pub fn figure_scale(crew_size: Int) -> F64 {
   min(1.0, route_width / 2.0 / figure_width / F64(crew_size))
 }
 
+const narrow = ascii_set("abcdefghijklnopqrstuvxyz0123456789 .,:'-/()")
+
+// The room to leave for a text. Viewers' fonts differ, so it's enough for a wide, bold one: 110% of
+// the font's size for each column, or 75% for a narrow one.
+pub fn text_width(text: Str, font_size: Int) -> Int {
+  percents = unicode.graphemes(text).map(letter => {
+    if letter.size == 1 and narrow.has(letter[0]) {
+      75
+    } else {
+      110 * unicode.display_width(letter)
+    }
+  })
+
+  (percents.sum() * font_size).ceil_div(100)
+}
+
 pub fn pixels(value: F64) -> Text { value.to_fixed(1).without_trailing_zeros() }
 
 // The multiples from 0 to `end` of the first step that needs no more than `most_gaps`.
@@ -49,3 +71,4 @@ expect ticks(30, [1, 2, 5, 10], 10) == [0, 5, 10, 15, 20, 25, 30]
 expect ticks(7, [1, 2, 5, 10], 4) == [0, 2, 4, 6]
 expect pixels(120.0) == "120" and pixels(0.26) == "0.3"
 expect figure_scale(14) == 1.0 and figure_scale(30) < 0.5
+expect text_width("Emma 1", 100) == 555 and text_width("e\u{301}消", 10) == 33

@@ -68,9 +68,7 @@ fn Sketch.plan(self) -> Plan {
 fn is_stretch(label: Label) -> Bool { label.color == "#92400e" }
 
 test "stretches that touch, overlap or lie at an end have clear labels" {
-  for lane in draw_crowded(each("landing", "twelve", "harbor", "flights")).view.lanes {
-    expect lane.faults(is_stretch) == []
-  }
+  draw_crowded(each("landing", "twelve", "harbor", "flights")).expect_clear_stretches()
 }
 
 // Each stretch has its whole label, right above a bracket of its own from its start to its end.

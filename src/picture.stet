@@ -7,11 +7,12 @@ import ./contest { Contest, Trial }
 import ./figure
 import ./film { Film }
 import ./labels
-import ./layout { chart_height, chart_top, ground, lane_height, margin, pixels, width, x_of }
+import ./layout { chart_height, chart_top, margin, pixels, text_left, text_right, width, x_of }
 import ./plan { Plan }
 import ./quantity { speed_text, time_text }
 import ./report
 import ./scenery
+import ./stretches
 import ./tally
 
 const legend_top = 104
@@ -30,19 +31,25 @@ pub fn svg(contest: Contest, playback: Playback) -> Text {
   trials = contest.highlights()
   runs = trials.map(trial => film.record(plan.course, trial.candidate.lineup, playback.shown))
   most_emptied = runs.map(run => run.emptied.last()).max() else panic("one lineup is recommended")
+  signs = stretches.signs(plan.course)
 
   var top = legend_top + plan.crew.size.ceil_div(legend_columns) * legend_row_height
   var lanes = List<Html>()
   for i, run in runs {
+    ground = layout.tally_baseline + 8 + stretches.height(signs) + figure.headroom
+    height = ground + layout.lane_bottom
     lanes.push("""
       <g class="lane" transform="translate(0 {top})">
-      {card(trials[i], i == 0)}
+      {card(trials[i], i == 0, height)}
       {tally.counts(run, playback)}
+      <g transform="translate(0 {ground})">
       {tally.tank(run, max(most_emptied, 1), playback)}
+      {scenery.draw(plan.course, signs, figure.headroom, playback.shown)}
       {scene(plan, run, playback)}
       </g>
+      </g>
       """)
-    top += lane_height + lane_gap
+    top += height + lane_gap
   }
 
   picture: Html = """
@@ -88,16 +95,15 @@ fn legend(plan: Plan) -> List<Html> {
 }
 
 // A lane's frame, with the lineup and its results for the whole run.
-fn card(trial: Trial, is_recommended: Bool) -> Html {
+fn card(trial: Trial, is_recommended: Bool, height: Int) -> Html {
   border = if is_recommended { "#16a34a" } else { "#d5dde6" }
   badge: Html = if is_recommended { `<tspan fill="#15803d">Recommended: </tspan>` } else { "" }
-  (left, right) = (margin + 16, width - margin - 16)
   """
-    <rect x="{margin}" width="{width - 2 * margin}" height="{lane_height}" rx="10" fill="#fff" stroke="{border}" stroke-width="1.5"/>
-    <text x="{left}" y="24" font-size="15" font-weight="700">{badge}{unicode.truncate(report.names(trial), 60)}</text>
-    <text x="{left}" y="41" font-size="12" fill="#64748b">{report.ideas(trial)}</text>
-    <text x="{right}" y="24" text-anchor="end" font-size="15" font-weight="700">{trial.delivered} delivered in {time_text(trial.time)}</text>
-    <text x="{right}" y="41" text-anchor="end" font-size="12" fill="#64748b">{report.balance(trial)}, held up {report.held_up(trial)}</text>
+    <rect x="{margin}" width="{width - 2 * margin}" height="{height}" rx="10" fill="#fff" stroke="{border}" stroke-width="1.5"/>
+    <text x="{text_left}" y="24" font-size="15" font-weight="700">{badge}{unicode.truncate(report.names(trial), 60)}</text>
+    <text x="{text_left}" y="41" font-size="12" fill="#64748b">{report.ideas(trial)}</text>
+    <text x="{text_right}" y="24" text-anchor="end" font-size="15" font-weight="700">{trial.delivered} delivered in {time_text(trial.time)}</text>
+    <text x="{text_right}" y="41" text-anchor="end" font-size="12" fill="#64748b">{report.balance(trial)}, held up {report.held_up(trial)}</text>
     """
 }
 
@@ -115,7 +121,7 @@ fn scene(plan: Plan, run: Film, playback: Playback) -> Html {
     }
   }
 
-  "{scenery.draw(plan.course, playback.shown)}{marks}{chart(lines, playback)}{figures}"
+  "{marks}{chart(lines, playback)}{figures}"
 }
 
 // The marks are faint, so that they darken where they pile up.
@@ -123,9 +129,7 @@ fn route_marks(plan: Plan, handovers: [Handover], color: Str, playback: Playback
   var marks = List<Html>()
   for handover in handovers {
     x = pixels(x_of(plan.course, handover.at))
-    marks.push(
-      "<path class=\"mark\" d=\"M{x} {ground + 2}v14\">{playback.appear_at(handover.time)}</path>\n"
-    )
+    marks.push("<path class=\"mark\" d=\"M{x} 2v14\">{playback.appear_at(handover.time)}</path>\n")
   }
 
   "<g stroke=\"{color}\" stroke-width=\"2.5\" stroke-opacity=\"0.35\">{marks}</g>"

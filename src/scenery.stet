@@ -1,37 +1,25 @@
 // The parts of a lane that are the same for every lineup.
 import markup
-import ./layout { chart_height, chart_top, ground, pixels, route_left, route_width, x_of }
-import ./plan { Course, Stretch, Time, nanometers_per_meter }
-import ./quantity { clock_text, distance_text }
+import ./layout { chart_height, chart_top, pixels, route_left, route_width, x_of }
+import ./plan { Course, Time, nanometers_per_meter }
+import ./quantity { clock_text }
+import ./stretches { Sign }
 
 const meter_steps: List<Int> = [1, 2, 5, 10, 20, 50, 100, 200, 500, 1000]
 const second_steps: List<Int> = [1, 5, 15, 30, 60, 120, 300, 600, 900, 1800, 3600, 7200, 21_600]
 
 // The route with its tap and its slow stretches, and below it an empty chart that covers `shown`.
-pub fn draw(course: Course, shown: Time) -> Html {
+pub fn draw(course: Course, signs: [Sign], headroom: Int, shown: Time) -> Html {
   """
     <rect x="{route_left}" y="{chart_top}" width="{route_width}" height="{chart_height}" fill="#f8fafc"/>
-    {course.stretches.map(stretch => slow_stretch(course, stretch))}
+    {stretches.draw(course, signs, headroom)}
     {distance_axis(course)}
     {time_axis(shown)}
-    <path d="M60 {ground}H960" stroke="#94a3b8" stroke-width="2"/>
-    <g transform="translate({route_left} {ground})">
+    <path d="M60 0H960" stroke="#94a3b8" stroke-width="2"/>
+    <g transform="translate({route_left} 0)">
       <path d="M-44 0V-38q0 -8 8 -8h10q7 0 7 7v5" fill="none" stroke="#64748b" stroke-width="6"/>
       <path d="M-32 -48v-6m-5 0h10" stroke="#64748b" stroke-width="3" stroke-linecap="round"/>
       <path d="M-19 -31V-2" stroke="#38bdf8" stroke-width="3" stroke-dasharray="5 3"/>
-    </g>
-    """
-}
-
-fn slow_stretch(course: Course, stretch: Stretch) -> Html {
-  (left, right) = (x_of(course, stretch.from), x_of(course, stretch.to))
-  top = ground - 78
-  """
-    <g>
-      <title>{stretch.name}: {distance_text(stretch.from)} to {distance_text(stretch.to)}</title>
-      <rect x="{pixels(left)}" y="{top}" width="{pixels(right - left)}" height="{chart_top + chart_height - top}" fill="#f59e0b" opacity="0.13"/>
-      <path d="M{pixels(left)} {ground}H{pixels(right)}" stroke="#b45309" stroke-width="4" stroke-dasharray="5 2"/>
-      <text x="{pixels((left + right) / 2.0)}" y="{top - 4}" text-anchor="middle" font-size="11" fill="#92400e">{stretch.name} {stretch.percent}%</text>
     </g>
     """
 }

@@ -2,7 +2,7 @@
 import markup
 import ./animation { Playback }
 import ./film { Film }
-import ./layout { ground, margin, pixels, route_left, route_width, tally_baseline }
+import ./layout { pixels, route_left, route_width, tally_baseline, text_left }
 import ./track { Steps }
 
 const char_width = 7.2
@@ -20,7 +20,7 @@ pub fn windows() -> Html {
 
 // Reads as "12 filled = 9 emptied + 3 carried".
 pub fn counts(run: Film, playback: Playback) -> List<Html> {
-  var parts = List<Html>(), x = F64(margin + 16)
+  var parts = List<Html>(), x = F64(text_left)
   for (count, label) in [
     (run.filled, "filled ="),
     (run.emptied, "emptied +"),
@@ -58,7 +58,7 @@ pub fn tank(run: Film, capacity: Int, playback: Playback) -> Html {
   per_bucket = F64(tank_height - 4) / F64(capacity)
   level = per_bucket * F64(run.emptied.last())
   """
-    <g transform="translate({route_left + route_width + 24.0} {ground})">
+    <g transform="translate({route_left + route_width + 24.0} 0)">
       <g clip-path="url(#tank)">
         <rect width="{tank_width}" height="{tank_height}" fill="#7dd3fc" transform="translate(0 {pixels(-level)})">{playback.rise(run.emptied, per_bucket)}</rect>
       </g>
