@@ -98,3 +98,11 @@ fn Drawn.expect_clear_stretches(self) {
 test "every stretch can be read, and shows where it starts and ends" (sketch: Sketch) {
   draw(sketch.plan()).expect_clear_stretches()
 }
+
+fn is_on_figure(label: Label) -> Bool { label.figure is not none }
+
+test "long names stay clear of each other in a queue" {
+  for lane in draw_crowded(each("landing", "twelve", "north")).view.lanes {
+    expect lane.faults(is_on_figure) == []
+  }
+}
