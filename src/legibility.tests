@@ -7,7 +7,7 @@ import ./picture
 import ./plan { Course, Percent, Person, Plan, Speed, Stretch }
 import ./plan_file
 import ./samples { crowded, meters }
-import ./viewer { Label, View }
+import ./viewer { Area, Label, View }
 
 // A picture, and the contest that it should show.
 data Drawn { contest: Contest, view: View }
@@ -105,4 +105,35 @@ test "long names stay clear of each other in a queue" {
   for lane in draw_crowded(each("landing", "twelve", "north")).view.lanes {
     expect lane.faults(is_on_figure) == []
   }
+}
+
+// The line from a label straight down to its figure.
+fn line_to_figure(label: Label) -> Label {
+  bottom = F64.infinity()
+  Label { ..label, area: Area { left: -1.0, right: 1.0, top: label.area.bottom, bottom } }
+}
+
+// Each label is clear, and is right above its own figure with no other label in between. It's the
+// person's name, or else the key has it next to that name.
+fn Drawn.expect_clear_names(self) {
+  for i, trial in @contest.highlights() {
+    lane = @view.lanes[i]
+    expect lane.faults(is_on_figure) == []
+    labels = lane.labels.filter(is_on_figure)
+    expect Set.of(labels.map(label => label.text)).size == trial.candidate.lineup.size
+    for place, person in trial.candidate.lineup {
+      label = labels[place]
+      line = line_to_figure(label)
+      expect label.figure == person.name and label.area.left < 0.0 < label.area.right
+      expect not labels.any(other => other.ever_touches(line))
+
+      entry = "{label.text} {person.name} loaded "
+      expect label.text == person.name
+        or @view.header.labels.any(key => key.text.starts_with(entry))
+    }
+  }
+}
+
+test "every figure's label can be read at every moment, and says who it is" (sketch: Sketch) {
+  draw(sketch.plan()).expect_clear_names()
 }
