@@ -1,7 +1,7 @@
 # Notes
 
 ## Open questions
-- **Where should crowded labels go?** Long names in a queue print over each other.
+None.
 
 ## Rules that must always hold
 1. Nobody passes anybody, and nobody leaves the route.
@@ -41,8 +41,13 @@
 - Names can't hold a comma, a # or a control character, and two can't differ only in case. A `lineup:`
   names everyone once.
 - The picture replaces an existing file, unless that file is the plan.
-- The picture shortens long names, but never so that two people have the same label. A lane's heading
-  is cut at 60 columns, and colors repeat after ten people.
+- A figure's label is the person's whole name if that stays in the lane at the far end of the route.
+  Otherwise it's a tag, # and their place in the order of entry, which the key gives with the whole
+  name. Names that would look alike, such as two that differ by a doubled space, get tags too.
+- A label keeps one height for the whole run, the lowest at which it would be clear in a queue. A
+  raised one is joined to its figure by a pole, which no other label covers.
+- A lane's heading is cut at 60 columns.
+- Colors repeat after ten people.
 - Each stretch has its whole name and percentage above a bracket from its start to its end. Those that
   would crowd each other go in rows, shortest stretch first, and the lane grows to hold them.
 - Figures that meet or queue are drawn side by side, a little away from their true spot. Marks are

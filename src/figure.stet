@@ -3,27 +3,27 @@
 import markup
 import ./animation { Playback }
 import ./film { Actor }
+import ./labels { Flag }
 import ./layout { pixels }
 
-// How far the figures and their names reach above the ground.
-pub const headroom = 76
+const head_top = -46
+const row_height = 15
 
-// `place` is the worker's place in the lineup. Neighbors' names are at different heights, so that
-// both can be read when they meet.
-pub fn draw(
-  actor: Actor,
-  label: Str,
-  place: Int,
-  scale: F64,
-  color: Str,
-  playback: Playback,
-) -> Html {
+fn baseline(flag: Flag) -> Int { head_top - 4 - flag.row * row_height }
+
+// How far a lane's figures and their labels reach above the ground.
+pub fn headroom(flags: [Flag]) -> Int {
+  highest = flags.map(baseline).min() else panic("a lineup has someone in it")
+  layout.whole(F64(row_height - highest) * layout.figure_scale(flags.size))
+}
+
+pub fn draw(actor: Actor, flag: Flag, scale: F64, color: Str, playback: Playback) -> Html {
   facing = if actor.buckets.last() == 1 { 1 } else { -1 }
   """
     <g class="worker" transform="translate({pixels(actor.x.last())} 0)">{playback.glide_across(actor.x)}
       <title>{actor.person.name}</title>
       <g transform="scale({scale.to_fixed(3)})" stroke="{color}" stroke-width="3" stroke-linecap="round" fill="none">
-        <text y="{-50 - place % 2 * 12}" text-anchor="middle" font-size="11" font-weight="700" fill="{color}" stroke="none">{label}</text>
+        {label(flag, color)}
         {legs(actor, playback)}
         <g transform="scale({facing} 1)">{playback.mirror_while(actor.buckets, 0)}
           <circle cx="1" cy="-40" r="5.5" fill="{color}" stroke="none"/>
@@ -33,6 +33,21 @@ pub fn draw(
         </g>
       </g>
     </g>
+    """
+}
+
+// A viewer's font may be narrower than the room that was left, so a label that isn't centered is
+// anchored at the end that's near its pole.
+fn label(flag: Flag, color: Str) -> Html {
+  (x, anchor) = if flag.is_centered() { (0, "middle") } else { (flag.left, "start") }
+  pole: Html = if flag.row == 0 {
+    ""
+  } else {
+    "<path class=\"pole\" d=\"M0 {head_top}V{baseline(flag) + 4}\" stroke-width=\"1\"/>"
+  }
+
+  """
+    {pole}<text x="{x}" y="{baseline(flag)}" text-anchor="{anchor}" font-size="{labels.font_size}" font-weight="700" fill="{color}" stroke="none">{flag.text}</text>
     """
 }
 

@@ -58,6 +58,9 @@ pub fn text_width(text: Str, font_size: Int) -> Int {
   (percents.sum() * font_size).ceil_div(100)
 }
 
+// Rounds up to a whole pixel.
+pub fn whole(value: F64) -> Int { value.ceil().to_int() else panic("a length is finite") }
+
 pub fn pixels(value: F64) -> Text { value.to_fixed(1).without_trailing_zeros() }
 
 // The multiples from 0 to `end` of the first step that needs no more than `most_gaps`.

@@ -102,8 +102,17 @@ test "every stretch can be read, and shows where it starts and ends" (sketch: Sk
 fn is_on_figure(label: Label) -> Bool { label.figure is not none }
 
 test "long names stay clear of each other in a queue" {
-  for lane in draw_crowded(each("landing", "twelve", "north")).view.lanes {
-    expect lane.faults(is_on_figure) == []
+  draw_crowded(each("landing", "twelve", "north")).expect_clear_names()
+}
+
+test "names that fit are used, and a pole joins each raised one to its figure's head" {
+  lane = draw_crowded("landing").view.lanes[0]
+  labels = lane.labels.filter(is_on_figure)
+  expect labels.map(label => label.text) == ["Benjamin", "Dominic", "Alexandra", "Charlotte"]
+  poles = lane.shapes.filter(shape => shape.0 == "pole").map(shape => shape.1)
+  expect poles.size == 3
+  for i, pole in poles {
+    expect 0.0 <= pole.top - labels[i].area.bottom <= 2.0 and pole.bottom >= labels[3].area.bottom
   }
 }
 

@@ -6,9 +6,11 @@ import ./chain { Handover }
 import ./contest { Contest, Trial }
 import ./figure
 import ./film { Film }
-import ./labels
-import ./layout { chart_height, chart_top, margin, pixels, text_left, text_right, width, x_of }
-import ./plan { Plan }
+import ./labels { Flag }
+import ./layout {
+  chart_height, chart_top, margin, pixels, text_left, text_right, text_width, width, x_of,
+}
+import ./plan { Person, Plan }
 import ./quantity { speed_text, time_text }
 import ./report
 import ./scenery
@@ -16,13 +18,9 @@ import ./stretches
 import ./tally
 
 const legend_top = 104
-const legend_columns = 3
+const most_legend_columns = 3
 const legend_row_height = 20
 const lane_gap = 14
-
-// The room for a name, in columns of text.
-const legend_name_width = 18
-const figure_name_width = 10
 
 pub fn svg(contest: Contest, playback: Playback) -> Text {
   require playback.shown <= contest.plan.time
@@ -32,11 +30,15 @@ pub fn svg(contest: Contest, playback: Playback) -> Text {
   runs = trials.map(trial => film.record(plan.course, trial.candidate.lineup, playback.shown))
   most_emptied = runs.map(run => run.emptied.last()).max() else panic("one lineup is recommended")
   signs = stretches.signs(plan.course)
+  names = labels.choose(plan.crew)
+  (key, key_height) = legend(plan, names)
 
-  var top = legend_top + plan.crew.size.ceil_div(legend_columns) * legend_row_height
+  var top = legend_top + key_height
   var lanes = List<Html>()
   for i, run in runs {
-    ground = layout.tally_baseline + 8 + stretches.height(signs) + figure.headroom
+    flags = labels.flags(run.actors.map(actor => names[actor.person]))
+    headroom = max(figure.headroom(flags), scenery.tap_height)
+    ground = layout.tally_baseline + 8 + stretches.height(signs) + headroom
     height = ground + layout.lane_bottom
     lanes.push("""
       <g class="lane" transform="translate(0 {top})">
@@ -44,8 +46,8 @@ pub fn svg(contest: Contest, playback: Playback) -> Text {
       {tally.counts(run, playback)}
       <g transform="translate(0 {ground})">
       {tally.tank(run, max(most_emptied, 1), playback)}
-      {scenery.draw(plan.course, signs, figure.headroom, playback.shown)}
-      {scene(plan, run, playback)}
+      {scenery.draw(plan.course, signs, headroom, playback.shown)}
+      {scene(plan, run, flags, playback)}
       </g>
       </g>
       """)
@@ -59,7 +61,7 @@ pub fn svg(contest: Contest, playback: Playback) -> Text {
     {time_so_far(playback)}
     {tally.windows()}
     {heading(contest, playback)}
-    {legend(plan)}
+    {key}
     {lanes}</svg>
     """
   picture.xml() + "\n"
@@ -79,19 +81,31 @@ fn heading(contest: Contest, playback: Playback) -> Html {
     """
 }
 
-fn legend(plan: Plan) -> List<Html> {
-  names = labels.short_names(plan.crew, legend_name_width)
+// A person's whole name, after their tag if they have one, and their speeds.
+fn legend_entry(person: Person, label: Str) -> (Text, Text) {
+  who: Text = if label == person.name { label } else { "{label} {person.name}" }
+  (who, " loaded {speed_text(person.loaded)}, empty {speed_text(person.empty)}")
+}
+
+// The key to the crew's colors and tags, and its height. Long names leave room for fewer columns.
+fn legend(plan: Plan, names: Map<Person, Text>) -> (List<Html>, Int) {
+  (font_size, indent, room) = (11, 15, width - 2 * margin)
+  texts = plan.crew.map(person => legend_entry(person, names[person]))
+  widest = texts.map(((who, speeds)) => text_width(who + speeds, font_size)).max()
+    else panic("a crew has someone in it")
+  columns = (room / (indent + widest)).clamp(1, most_legend_columns)
+
   var entries = List<Html>()
-  for i, person in plan.crew {
-    x = margin + i % legend_columns * (width - 2 * margin) / legend_columns
-    y = legend_top + i / legend_columns * legend_row_height
+  for i, (who, speeds) in texts {
+    x = margin + i % columns * room / columns
+    y = legend_top + i / columns * legend_row_height
     entries.push("""
-      <circle cx="{x + 5}" cy="{y - 4}" r="5" fill="{layout.color(plan.crew, person)}"/>
-      <text x="{x + 15}" y="{y}" font-size="11" fill="#475569"><tspan font-weight="700" fill="#1e293b">{names[person]}</tspan> loaded {speed_text(person.loaded)}, empty {speed_text(person.empty)}</text>
+      <circle cx="{x + 5}" cy="{y - 4}" r="5" fill="{layout.color(plan.crew, plan.crew[i])}"/>
+      <text x="{x + indent}" y="{y}" font-size="{font_size}" fill="#475569"><tspan font-weight="700" fill="#1e293b">{who}</tspan>{speeds}</text>
       """)
   }
 
-  entries
+  (entries, texts.size.ceil_div(columns) * legend_row_height)
 }
 
 // A lane's frame, with the lineup and its results for the whole run.
@@ -107,14 +121,13 @@ fn card(trial: Trial, is_recommended: Bool, height: Int) -> Html {
     """
 }
 
-fn scene(plan: Plan, run: Film, playback: Playback) -> Html {
+fn scene(plan: Plan, run: Film, flags: [Flag], playback: Playback) -> Html {
   var marks = List<Html>(), lines = List<Html>(), figures = List<Html>()
   by_giver = run.handovers.group_by(handover => handover.giver)
-  names = labels.short_names(plan.crew, figure_name_width)
   scale = layout.figure_scale(run.actors.size)
   for i, actor in run.actors {
     color = layout.color(plan.crew, actor.person)
-    figures.push(figure.draw(actor, names[actor.person], i, scale, color, playback))
+    figures.push(figure.draw(actor, flags[i], scale, color, playback))
     if by_giver.get(i) is some(handovers) {
       marks.push(route_marks(plan, handovers, color, playback))
       lines.push(chart_line(plan, handovers, color, playback))

@@ -5,6 +5,9 @@ import ./plan { Course, Time, nanometers_per_meter }
 import ./quantity { clock_text }
 import ./stretches { Sign }
 
+// A large crew's figures are drawn lower than this.
+pub const tap_height = 56
+
 const meter_steps: List<Int> = [1, 2, 5, 10, 20, 50, 100, 200, 500, 1000]
 const second_steps: List<Int> = [1, 5, 15, 30, 60, 120, 300, 600, 900, 1800, 3600, 7200, 21_600]
 
