@@ -7,7 +7,7 @@ import ./picture
 import ./plan { Course, Percent, Person, Plan, Speed, Stretch }
 import ./plan_file
 import ./samples { crowded, meters }
-import ./viewer { Area, Label, View }
+import ./viewer { Area, Label, Panel, View }
 
 // A picture, and the contest that it should show.
 data Drawn { contest: Contest, view: View }
@@ -145,4 +145,21 @@ fn Drawn.expect_clear_names(self) {
 
 test "every figure's label can be read at every moment, and says who it is" (sketch: Sketch) {
   draw(sketch.plan()).expect_clear_names()
+}
+
+fn is_heading(label: Label) -> Bool {
+  label.size == 15.0 and not label.text.contains(" delivered in ")
+}
+
+fn heading(lane: Panel) -> Text {
+  lane.labels.filter(is_heading).map(line => line.text).join(" ")
+}
+
+test "a long lineup's heading is the report's recommendation" {
+  name = each("twelve", "north")
+  expected = crowded("{name}.report")
+    .lines()
+    .first_where(line => line.starts_with("Recommended:"))
+    .map(line => "{line}")
+  expect heading(draw_crowded(name).view.lanes[0]) == expected
 }
