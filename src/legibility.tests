@@ -163,3 +163,16 @@ test "a long lineup's heading is the report's recommendation" {
     .map(line => "{line}")
   expect heading(draw_crowded(name).view.lanes[0]) == expected
 }
+
+fn Drawn.expect_whole_headings(self) {
+  for i, trial in @contest.highlights() {
+    lane = @view.lanes[i]
+    names = trial.candidate.lineup.map(person => person.name).join(", ")
+    expect heading(lane) == if i == 0 { "Recommended: {names}" } else { names }
+    expect lane.faults(is_heading) == []
+  }
+}
+
+test "every heading gives everyone, in order, clear of the results" (sketch: Sketch) {
+  draw(sketch.plan()).expect_whole_headings()
+}
