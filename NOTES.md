@@ -46,7 +46,7 @@ None.
   name. Names that would look alike, such as two that differ by a doubled space, get tags too.
 - A label keeps one height for the whole run, the lowest at which it would be clear in a queue. A
   raised one is joined to its figure by a pole, which no other label covers.
-- A lane's heading is cut at 60 columns.
+- A lane's heading gives everyone's whole name, in order. It breaks between names, never inside one.
 - Colors repeat after ten people.
 - Each stretch has its whole name and percentage above a bracket from its start to its end. Those that
   would crowd each other go in rows, shortest stretch first, and the lane grows to hold them.

@@ -12,9 +12,6 @@ pub const route_width = 760.0
 pub const text_left = margin + 16
 pub const text_right = width - text_left
 
-// This is measured from the top of a lane.
-pub const tally_baseline = 59
-
 // These are measured from a lane's ground, which is as far down as its labels need.
 pub const chart_top = 20
 pub const chart_height = 130

@@ -1,15 +1,13 @@
 // Draws a contest as an SVG, with a lane for the recommended lineup and for each one with a name.
 import markup
-import unicode
 import ./animation { Playback }
+import ./card { Card }
 import ./chain { Handover }
-import ./contest { Contest, Trial }
+import ./contest { Contest }
 import ./figure
 import ./film { Film }
 import ./labels { Flag }
-import ./layout {
-  chart_height, chart_top, margin, pixels, text_left, text_right, text_width, width, x_of,
-}
+import ./layout { chart_height, chart_top, margin, pixels, text_width, width, x_of }
 import ./plan { Person, Plan }
 import ./quantity { speed_text, time_text }
 import ./report
@@ -38,12 +36,14 @@ pub fn svg(contest: Contest, playback: Playback) -> Text {
   for i, run in runs {
     flags = labels.flags(run.actors.map(actor => names[actor.person]))
     headroom = max(figure.headroom(flags), scenery.tap_height)
-    ground = layout.tally_baseline + 8 + stretches.height(signs) + headroom
+    card = Card(trials[i], is_recommended: i == 0)
+    tally_baseline = card.last_baseline() + 18
+    ground = tally_baseline + 8 + stretches.height(signs) + headroom
     height = ground + layout.lane_bottom
     lanes.push("""
       <g class="lane" transform="translate(0 {top})">
-      {card(trials[i], i == 0, height)}
-      {tally.counts(run, playback)}
+      {card.draw(height)}
+      {tally.counts(run, tally_baseline, playback)}
       <g transform="translate(0 {ground})">
       {tally.tank(run, max(most_emptied, 1), playback)}
       {scenery.draw(plan.course, signs, headroom, playback.shown)}
@@ -106,19 +106,6 @@ fn legend(plan: Plan, names: Map<Person, Text>) -> (List<Html>, Int) {
   }
 
   (entries, texts.size.ceil_div(columns) * legend_row_height)
-}
-
-// A lane's frame, with the lineup and its results for the whole run.
-fn card(trial: Trial, is_recommended: Bool, height: Int) -> Html {
-  border = if is_recommended { "#16a34a" } else { "#d5dde6" }
-  badge: Html = if is_recommended { `<tspan fill="#15803d">Recommended: </tspan>` } else { "" }
-  """
-    <rect x="{margin}" width="{width - 2 * margin}" height="{height}" rx="10" fill="#fff" stroke="{border}" stroke-width="1.5"/>
-    <text x="{text_left}" y="24" font-size="15" font-weight="700">{badge}{unicode.truncate(report.names(trial), 60)}</text>
-    <text x="{text_left}" y="41" font-size="12" fill="#64748b">{report.ideas(trial)}</text>
-    <text x="{text_right}" y="24" text-anchor="end" font-size="15" font-weight="700">{trial.delivered} delivered in {time_text(trial.time)}</text>
-    <text x="{text_right}" y="41" text-anchor="end" font-size="12" fill="#64748b">{report.balance(trial)}, held up {report.held_up(trial)}</text>
-    """
 }
 
 fn scene(plan: Plan, run: Film, flags: [Flag], playback: Playback) -> Html {

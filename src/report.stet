@@ -27,7 +27,7 @@ pub fn summary(contest: Contest) -> Text {
   "{people} on {distance_text(plan.course.length)} for {time_text(plan.time)}. Tried {tried} ({scope})."
 }
 
-pub fn names(trial: Trial) -> Text { trial.candidate.lineup.map(person => person.name).join(", ") }
+fn names(trial: Trial) -> Text { trial.candidate.lineup.map(person => person.name).join(", ") }
 
 pub fn ideas(trial: Trial) -> Text { trial.candidate.ideas.map(idea => idea.label).join(", ") }
 

@@ -2,7 +2,7 @@
 import markup
 import ./animation { Playback }
 import ./film { Film }
-import ./layout { pixels, route_left, route_width, tally_baseline, text_left }
+import ./layout { pixels, route_left, route_width, text_left }
 import ./track { Steps }
 
 const char_width = 7.2
@@ -19,7 +19,7 @@ pub fn windows() -> Html {
 }
 
 // Reads as "12 filled = 9 emptied + 3 carried".
-pub fn counts(run: Film, playback: Playback) -> List<Html> {
+pub fn counts(run: Film, baseline: Int, playback: Playback) -> List<Html> {
   var parts = List<Html>(), x = F64(text_left)
   for (count, label) in [
     (run.filled, "filled ="),
@@ -29,7 +29,7 @@ pub fn counts(run: Film, playback: Playback) -> List<Html> {
     most = count.keys.map(key => key.1).max() else panic("a track has a first key")
     x += char_width * F64("{most}".size)
     parts.push("""
-      <g transform="translate({pixels(x)} {tally_baseline})" font-family="monospace" font-size="12">{counter(count, most, playback)}<text x="{char_width}" fill="#64748b">{label}</text></g>
+      <g transform="translate({pixels(x)} {baseline})" font-family="monospace" font-size="12">{counter(count, most, playback)}<text x="{char_width}" fill="#64748b">{label}</text></g>
       """)
     x += char_width * F64(label.size + 2)
   }

@@ -128,7 +128,7 @@ pub fn view(svg: Str) -> View {
       panels[panels.size - 1].shapes.push((kind, path_area(path, here.x, here.y)))
     } else if tag.starts_with("text ") {
       count = tags[i..].find_where(each => each.0 == "/text") else panic("a text is closed")
-      text = tags[i..i + count].map(each => each.1).join("")
+      text = tags[i..i + count].map(each => each.1).join("").trim()
 
       // A counter shows one row at a time, in the first one's place. Its last is the widest.
       if not here.is_counter or tags[i + count + 1].0 == "/g" {
