@@ -176,3 +176,16 @@ fn Drawn.expect_whole_headings(self) {
 test "every heading gives everyone, in order, clear of the results" (sketch: Sketch) {
   draw(sketch.plan()).expect_whole_headings()
 }
+
+fn Drawn.expect_all_text_clear(self) {
+  panels = [@view.header] + @view.lanes
+  expect panels.flat_map(panel => panel.faults(_ => true)) == []
+  for i in 1..panels.size {
+    expect panels[i - 1].frame.bottom <= panels[i].frame.top
+    expect panels[i].frame.bottom <= @view.height
+  }
+}
+
+test "the crowded plans' captions, counts and axes are clear too" {
+  draw_crowded(each("landing", "twelve", "harbor", "north", "flights")).expect_all_text_clear()
+}
