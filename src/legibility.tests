@@ -189,3 +189,30 @@ fn Drawn.expect_all_text_clear(self) {
 test "the crowded plans' captions, counts and axes are clear too" {
   draw_crowded(each("landing", "twelve", "harbor", "north", "flights")).expect_all_text_clear()
 }
+
+test "no text prints over other text, or runs out of its lane or the picture" (sketch: Sketch) {
+  draw(sketch.plan()).expect_all_text_clear()
+}
+
+test "14 people and 12 stretches can be read, with names of up to 50 columns" {
+  spelling = Spelling.any_length(each(Alphabet.all), each(1, 4, 9, 13, 30, 50))
+  var crew = List<(Spelling, Speed, Speed)>(), stretches = List<(Spelling, Spot, Spot, Percent)>()
+  for i in 0..14 { crew.push((spelling, 9999 - 510 * i, 3333 + 410 * i)) }
+  for i in 0..12 { stretches.push((spelling, i * 39 / 11, i * 39 / 11, 100)) }
+  drawn = draw(Sketch { crew, stretches, route: 2 }.plan())
+  drawn.expect_clear_stretches()
+  drawn.expect_clear_names()
+  drawn.expect_whole_headings()
+  drawn.expect_all_text_clear()
+}
+
+// One person's lineup has every idea's name. A short route has the largest counts, and a long one
+// has the widest axis.
+test "the longest captions, results and axes are clear" {
+  (route, shown) = each((1, 600_000), (10_000, 86_340_000))
+  crew: List<Person> = [Person { name: "W".repeat(22), loaded: 9999, empty: 9999 }]
+  plan = Plan { course: Course { length: meters(route) }, crew, time: 86_399_999, lineups: [crew] }
+  contest = Contest(plan, lineups.candidates(plan))
+  view = viewer.view(picture.svg(contest, Playback { shown, speed: 10_000 }))
+  Drawn { contest, view }.expect_all_text_clear()
+}
