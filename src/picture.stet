@@ -1,5 +1,6 @@
 // Draws a contest as an SVG, with a lane for the recommended lineup and for each one with a name.
 import markup
+import unicode/wrapping
 import ./animation { Playback }
 import ./card { Card }
 import ./chain { Handover }
@@ -15,7 +16,9 @@ import ./scenery
 import ./stretches
 import ./tally
 
-const legend_top = 104
+const caption_top = 58
+const caption_size = 13
+const caption_line_height = 19
 const most_legend_columns = 3
 const legend_row_height = 20
 const lane_gap = 14
@@ -29,7 +32,9 @@ pub fn svg(contest: Contest, playback: Playback) -> Text {
   most_emptied = runs.map(run => run.emptied.last()).max() else panic("one lineup is recommended")
   signs = stretches.signs(plan.course)
   names = labels.choose(plan.crew)
-  (key, key_height) = legend(plan, names)
+  caption = caption_lines(contest, playback)
+  legend_top = caption_top + caption.size * caption_line_height + 8
+  (key, key_height) = legend(plan, names, legend_top)
 
   var top = legend_top + key_height
   var lanes = List<Html>()
@@ -55,29 +60,44 @@ pub fn svg(contest: Contest, playback: Playback) -> Text {
   }
 
   picture: Html = """
-    <svg xmlns="http://www.w3.org/2000/svg" width="{width}" height="{top}" viewBox="0 0 {width} {top}" font-family="system-ui, sans-serif" font-size="13" fill="#1e293b">
+    <svg xmlns="http://www.w3.org/2000/svg" width="{width}" height="{top}" viewBox="0 0 {width} {top}" font-family="system-ui, sans-serif" font-size="{caption_size}" fill="#1e293b">
     <title>The self-balancing bucket chain</title>
     <rect width="{width}" height="{top}" fill="#eef2f6"/>
     {time_so_far(playback)}
     {tally.windows()}
-    {heading(contest, playback)}
+    {heading(caption)}
     {key}
     {lanes}</svg>
     """
   picture.xml() + "\n"
 }
 
-fn heading(contest: Contest, playback: Playback) -> Html {
+fn caption_lines(contest: Contest, playback: Playback) -> List<Text> {
   part = if playback.shown < contest.plan.time {
     "The first {time_text(playback.shown)} is shown"
   } else {
     "Shown"
   }
 
+  caption = """
+    {report.summary(contest)} {part} at {playback.speed}× speed.
+    Each handover leaves a mark in the giver's color.
+    Time runs down each chart, so a straight line is a point that has settled.
+    """
+  wrapping.at_spaces(caption, F64(width - 2 * margin), word => F64(text_width(word, caption_size)))
+}
+
+fn heading(caption: [Text]) -> Html {
+  var lines = List<Html>()
+  for i, line in caption {
+    lines.push(
+      "<text x=\"{margin}\" y=\"{caption_top + i * caption_line_height}\" fill=\"#475569\">{line}</text>\n"
+    )
+  }
+
   """
     <text x="{margin}" y="36" font-size="22" font-weight="700">The self-balancing bucket chain</text>
-    <text x="{margin}" y="58" fill="#475569">{report.summary(contest)} {part} at {playback.speed}× speed.</text>
-    <text x="{margin}" y="77" fill="#475569">Each handover leaves a mark in the giver's color. Time runs down each chart, so a straight line is a point that has settled.</text>
+    {lines}
     """
 }
 
@@ -88,7 +108,7 @@ fn legend_entry(person: Person, label: Str) -> (Text, Text) {
 }
 
 // The key to the crew's colors and tags, and its height. Long names leave room for fewer columns.
-fn legend(plan: Plan, names: Map<Person, Text>) -> (List<Html>, Int) {
+fn legend(plan: Plan, names: Map<Person, Text>, top: Int) -> (List<Html>, Int) {
   (font_size, indent, room) = (11, 15, width - 2 * margin)
   texts = plan.crew.map(person => legend_entry(person, names[person]))
   widest = texts.map(((who, speeds)) => text_width(who + speeds, font_size)).max()
@@ -98,7 +118,7 @@ fn legend(plan: Plan, names: Map<Person, Text>) -> (List<Html>, Int) {
   var entries = List<Html>()
   for i, (who, speeds) in texts {
     x = margin + i % columns * room / columns
-    y = legend_top + i / columns * legend_row_height
+    y = top + i / columns * legend_row_height
     entries.push("""
       <circle cx="{x + 5}" cy="{y - 4}" r="5" fill="{layout.color(plan.crew, plan.crew[i])}"/>
       <text x="{x + indent}" y="{y}" font-size="{font_size}" fill="#475569"><tspan font-weight="700" fill="#1e293b">{who}</tspan>{speeds}</text>

@@ -33,7 +33,7 @@ fn distance_axis(course: Course) -> List<Html> {
     x = pixels(x_of(course, meters * nanometers_per_meter))
     parts.push("""
       <path d="M{x} {chart_top}v{chart_height}" stroke="#e2e8f0"/>
-      <text x="{x}" y="{chart_top + chart_height + 15}" text-anchor="middle" font-size="11" fill="#64748b">{meters} m</text>
+      <text x="{x}" y="{chart_top + chart_height + 19}" text-anchor="middle" font-size="11" fill="#64748b">{meters} m</text>
       """)
   }
 

@@ -2,10 +2,11 @@
 import markup
 import ./animation { Playback }
 import ./film { Film }
-import ./layout { pixels, route_left, route_width, text_left }
+import ./layout { pixels, route_left, route_width, text_left, text_width }
 import ./track { Steps }
 
-const char_width = 7.2
+const font_size = 12
+const word_gap = 7
 const row_height = 20
 const tank_width = 48
 const tank_height = 46
@@ -20,18 +21,18 @@ pub fn windows() -> Html {
 
 // Reads as "12 filled = 9 emptied + 3 carried".
 pub fn counts(run: Film, baseline: Int, playback: Playback) -> List<Html> {
-  var parts = List<Html>(), x = F64(text_left)
+  var parts = List<Html>(), x = text_left
   for (count, label) in [
     (run.filled, "filled ="),
     (run.emptied, "emptied +"),
     (run.carried, "carried"),
   ] {
     most = count.keys.map(key => key.1).max() else panic("a track has a first key")
-    x += char_width * F64("{most}".size)
+    x += text_width("{most}", font_size)
     parts.push("""
-      <g transform="translate({pixels(x)} {baseline})" font-family="monospace" font-size="12">{counter(count, most, playback)}<text x="{char_width}" fill="#64748b">{label}</text></g>
+      <g transform="translate({x} {baseline})" font-family="monospace" font-size="{font_size}">{counter(count, most, playback)}<text x="{word_gap}" fill="#64748b">{label}</text></g>
       """)
-    x += char_width * F64(label.size + 2)
+    x += word_gap + text_width(label, font_size)
   }
 
   parts
