@@ -216,3 +216,14 @@ test "the longest captions, results and axes are clear" {
   view = viewer.view(picture.svg(contest, Playback { shown, speed: 10_000 }))
   Drawn { contest, view }.expect_all_text_clear()
 }
+
+// The pause takes nearly all of the loop, and Chloe crosses the route in a tenth of a second.
+test "a queue's labels stay apart at the highest --speed" {
+  crew: List<Person> = [
+    Person { name: "Chloe", loaded: 10_000, empty: 10_000 },
+    Person { name: "David", loaded: 10_000, empty: 7000 },
+    Person { name: "Emma", loaded: 3000, empty: 3000 },
+  ]
+  plan = Plan { course: Course { length: meters(1), handover: 3 }, crew, time: 5000 }
+  draw(plan, speed: 10_000).expect_clear_names()
+}
