@@ -83,3 +83,17 @@ test "a loop is the run at its speed, and then a pause" {
   expect element.text().contains(`dur="20.000s"`)
   expect element.text().contains(`keyTimes="0;0.25;1" values="0;1;1"`)
 }
+
+type Factor = Int where 1 <= it <= 10_000
+
+// The fastest figure on the shortest route moves less than half a pixel in that time.
+test "every key is within a twentieth of a millisecond of its time" (
+  a: Time,
+  b: Time,
+  speed: Factor,
+) {
+  (time, shown) = (min(a, b), max(max(a, b), 1))
+  element = Playback { shown, speed }.appear_at(time).text()
+  share = element.split(';').get(1)?.to_float() else panic("that's the second of its keyTimes")
+  expect (share * F64(shown + 5000 * speed) - F64(time)).abs() <= 0.05
+}
