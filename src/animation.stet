@@ -26,8 +26,11 @@ type Mode = linear | discrete
 // An Html literal takes no data in `values`, since some attributes hold links. That's safe here, as
 // every attribute comes from Target and every value is a number.
 fn Playback.element(self, target: Target, mode: Mode, keys: [(Time, List<F64>)]) -> Html {
+  // Times are kept to a tenth of a millisecond, or fast figures would drift into each other.
+  decimals = max(7, "{@period() * 10}".size)
   var values = keys.map(key => key.1.map(number => pixels(number)).join(" "))
-  var times = keys.map(key => (F64(key.0) / F64(@period())).to_fixed(7).without_trailing_zeros())
+  var times =
+    keys.map(key => (F64(key.0) / F64(@period())).to_fixed(decimals).without_trailing_zeros())
 
   // The last value holds through the pause.
   values.push(values[values.size - 1])
