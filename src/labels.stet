@@ -62,20 +62,47 @@ fn Flag.blocks(self, other: Flag, places: Int) -> Bool {
 // Takes a lineup's labels, from the source. Each gets the lowest row that blocks nobody ahead, so
 // long names form a staircase.
 pub fn flags(texts: [Text]) -> List<Flag> {
+  claim result.size == texts.size and every i in 0..texts.size { result[i].text == texts[i] }
+  claim every j in 0..result.size {
+    every i in 0..j { are_clear(result[i], result[j], (j - i) * spacing) }
+  }
+
   var raised = texts.map(text => Flag(text))
   for i in reverse 0..raised.size {
-    while blocks_any(raised[i], raised[i + 1..]) { raised[i].row += 1 }
+    invariant raised.size == texts.size
+    invariant every k in 0..raised.size { raised[k].text == texts[k] and raised[k].left > -spacing }
+    invariant every j in i..raised.size {
+      every k in i..j { are_clear(raised[k], raised[j], (j - k) * spacing) }
+    }
+
+    raised[i].row = lowest_row(raised, i)
   }
 
   raised
 }
 
-fn blocks_any(flag: Flag, ahead: [Flag]) -> Bool {
-  for i, other in ahead {
-    if flag.blocks(other, i + 1) { return true }
+// Whether, with their figures this far apart, neither label is on the other or on its pole.
+spec fn are_clear(behind: Flag, ahead: Flag, distance: Int) -> Bool {
+  if behind.row == ahead.row {
+    behind.right < distance + ahead.left
+  } else if behind.row < ahead.row {
+    behind.right < distance
+  } else {
+    distance + ahead.left > 0
+  }
+}
+
+fn lowest_row(lineup: [Flag], place: Int) -> Int {
+  claim every j in place + 1..lineup.size {
+    not Flag { ..lineup[place], row: result }.blocks(lineup[j], j - place)
   }
 
-  false
+  var flag = copy lineup[place]
+  while not every j in place + 1..lineup.size { not flag.blocks(lineup[j], j - place) } {
+    flag.row += 1
+  }
+
+  flag.row
 }
 
 test "a name is only replaced if it's too wide, or looks like another" {
