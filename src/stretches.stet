@@ -1,7 +1,7 @@
 // Draws the slow stretches. Each is a band that hangs from a bracket, with its label on top.
 import markup
 import ./layout { chart_height, chart_top, pixels, text_left, text_right, x_of }
-import ./plan { Course, Stretch }
+import ./plan { Course, Position, Stretch }
 import ./quantity { distance_text }
 
 const font_size = 11
@@ -78,7 +78,10 @@ pub fn draw(course: Course, signs: [Sign], headroom: Int) -> Html {
     bands.push("""
       <rect x="{left}" y="{top}" width="{pixels(to - from)}" height="{bottom - top}" fill="#f59e0b" opacity="0.45"><title>{stretch.name}: {distance_text(stretch.from)} to {distance_text(stretch.to)}</title></rect>
       """)
-    seams.push("<path d=\"M{left} {top}V{bottom}M{right} {top}V{bottom}\" stroke=\"#fff\"/>\n")
+    for edge in [stretch.from, stretch.to].filter(at => is_shared(course, at)) {
+      seams.push("<path d=\"M{pixels(x_of(course, edge))} {top}V{bottom}\" stroke=\"#fff\"/>\n")
+    }
+
     outlines.push("""
       <path d="M{left} 0H{right}" stroke="#b45309" stroke-width="4" stroke-dasharray="5 2"/>
       <path d="M{left} -7V2M{right} -7V2" stroke="#b45309" stroke-width="1.5"/>
@@ -88,4 +91,8 @@ pub fn draw(course: Course, signs: [Sign], headroom: Int) -> Html {
   }
 
   "<g opacity=\"0.3\">{bands}</g>\n<g stroke-width=\"2\">{seams}</g>\n{outlines}"
+}
+
+fn is_shared(course: Course, at: Position) -> Bool {
+  course.stretches.count(stretch => stretch.from <= at <= stretch.to) > 1
 }
