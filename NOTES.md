@@ -11,7 +11,11 @@ None.
    two neighbors who stand at the same spot.
 5. The recommended lineup delivered the most among those tried, and all were tried with the same
    people for the same time.
-6. The picture shows the run that the report describes.
+6. The picture shows the run that the report describes, with every mark at its true spot.
+7. With up to 14 people and 12 stretches, and names of up to 50 columns, no text in the picture prints
+   over other text, or runs out of its lane or the picture, at any moment. README.md has the rule for
+   the width of text.
+8. Different people never have the same label.
 
 ## Other rules
 - Everyone starts at the source with empty hands, so a short run includes the time to spread out.
@@ -47,10 +51,9 @@ None.
 - A label keeps one height for the whole run, the lowest at which it would be clear in a queue. A
   raised one is joined to its figure by a pole, which no other label covers.
 - A lane's heading gives everyone's whole name, in order. It breaks between names, never inside one.
-- Colors repeat after ten people.
+- Colors repeat after ten people. With more than 14, figures and their labels are drawn smaller.
 - Each stretch has its whole name and percentage above a bracket from its start to its end. Those that
   would crowd each other go in rows, shortest stretch first, and the lane grows to hold them.
-- Figures that meet or queue are drawn side by side, a little away from their true spot. Marks are
-  always at the true spot.
+- Figures that meet or queue are drawn side by side, a little away from their true spot.
 - The results in each lane's corner are for the whole run, even if `--show` cuts the picture short.
 - The picture pauses for 5 s at its end, and loops. A viewer that can't animate shows the end.

@@ -70,6 +70,20 @@ minute or more, and no plan is refused for that. These were measured on four cor
 | 6 people on 1 m for 24 h, with handovers of 0 s | 3 min |
 | 6 people on 200 m for 24 h, with 36 stretches | 2 min |
 
+## The picture's labels
+
+With up to 14 people and 12 stretches, and names of up to 50 columns, no text prints over other text or
+runs out of its lane or the picture. Larger plans are still drawn, and may be crowded.
+
+- Each lane's heading gives its whole lineup, on as many lines as that takes.
+- Each stretch is named above a bracket that runs from its start to its end.
+- Each figure carries its name, raised on a pole if it would be in the way in a queue. A name of more
+  than about 12 letters becomes a tag, such as #3, and the key at the top says who that is.
+
+Fonts differ between viewers, so all text gets its room by one rule. A column is 1.1 times as wide as
+the font's size, or 0.75 for a digit, a space, one of `.,:'-/()` or a letter from a to z other than m
+and w. A Chinese character or an emoji is two columns.
+
 ## How sure it is
 
 **Proved,** for every plan and at every step of a run. A step is one or more milliseconds.
@@ -94,6 +108,10 @@ minute or more, and no plan is refused for that. These were measured on four cor
 - The sorts for slowest first and most burdened first are in order, and equally burdened people stay
   slowest first.
 
+**Proved,** of the figures' labels: the rows that are chosen for them keep each clear of the others and
+of their poles, when the whole crew stands in one queue. Measuring them, and drawing them in those rows
+above figures that keep their distance, is only tested.
+
 The proofs start from the plan as it was read, and stop at the results that the report and the picture
 are made from. They don't say that the program finishes, or that anyone walks as fast as they could.
 
@@ -108,6 +126,9 @@ are made from. They don't say that the program finishes, or that anyone walks as
   place, time and color. A script plays the saved file for one plan, and checks its figures, buckets,
   counters, marks, axes and captions against each other and against the printed report. No test uses a
   browser.
+- That the picture can be read. For generated plans and for the largest within the limits, every text
+  is read back from the SVG, measured by the rule above and followed through the whole loop. So is each
+  stretch's bracket. Headings are compared with their lineups, and tags with the key.
 
 **Checked as the program runs:** the ranges of the plan's numbers, and any arithmetic and indexes that
 the compiler couldn't prove safe.
