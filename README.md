@@ -66,7 +66,7 @@ minute or more, and no plan is refused for that. These were measured on four cor
 
 | Plan | Takes |
 |-|-|
-| 100 people on 100 m for 1 h | 20 s, and the picture is 180 MB |
+| 100 people on 100 m for 1 h | 20 s, and the picture is 190 MB |
 | 6 people on 1 m for 24 h, with handovers of 0 s | 3 min |
 | 6 people on 200 m for 24 h, with 36 stretches | 2 min |
 
