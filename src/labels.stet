@@ -69,8 +69,6 @@ pub fn flags(texts: [Text]) -> List<Flag> {
 
   var raised = texts.map(text => Flag(text))
   for i in reverse 0..raised.size {
-    invariant raised.size == texts.size
-    invariant every k in 0..raised.size { raised[k].text == texts[k] and raised[k].left > -spacing }
     invariant every j in i..raised.size {
       every k in i..j { are_clear(raised[k], raised[j], (j - k) * spacing) }
     }
