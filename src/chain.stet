@@ -1,9 +1,10 @@
-// The bucket chain itself. The clock ticks in milliseconds. In each tick, people who are in place
-// start a job, those without a job walk, and then the jobs whose time is up end.
+// The bucket chain itself. The clock ticks in milliseconds. In each tick, changes that are due take
+// effect, people who are in place start a job, those without a job walk, and then the jobs whose
+// time is up end.
 part proofs/chain
 
 import ./motion
-import ./plan { Course, Person, Position, Time }
+import ./plan { Course, Person, Position, Speeds, Time }
 import ./rules
 
 // A job holds the time at which it ends.
@@ -15,7 +16,7 @@ pub type Activity =
   | taking  // lasts as long as the giver's job
   | pouring(Int)
 
-pub data Worker { person: Person, at: Position, activity: Activity, buckets: Int }
+pub data Worker { person: Person, speeds: Speeds, at: Position, activity: Activity, buckets: Int }
 
 // The worker at `giver` in the lineup passed a bucket to the next one.
 pub data Handover { giver: Size, at: Position, time: Time }
@@ -30,6 +31,9 @@ pub type Chain {
 
   // The milliseconds, added up over the crew, in which a neighbor cut someone's stride short.
   pub readonly held_up: Int = 0,
+
+  // How many of the course's changes have taken effect.
+  changes_made: Size = 0,
 }
   // Nobody passes anybody, or leaves the route.
   claim every i in 1..@workers.size { @workers[i - 1].at <= @workers[i].at }
@@ -59,8 +63,16 @@ pub type Chain {
     }
   }
 
+  // No change takes effect before its time, and nothing else alters anyone's speeds.
+  claim @changes_made <= @course.changes.size
+  claim every i in 0..@changes_made { @course.changes[i].time <= @now }
+  claim every worker in @workers {
+    worker.speeds == rules.speeds_after(@course.changes[..@changes_made], worker.person)
+  }
+
   // A chain only changes by fair steps. The exceptions are the parts of a step.
   claim every method except [
+    make_changes,
     start_jobs,
     start_job,
     walk,
@@ -79,7 +91,14 @@ pub fn Chain.new(course: Course, lineup: [Person]) -> Chain {
     and result.handovers.is_empty()
   claim every worker in result.workers { worker.at == 0 and worker.activity is :returning }
 
-  workers = lineup.map(person => Worker { person, at: 0, activity: :returning, buckets: 0 })
+  workers = lineup.map(person => Worker {
+    person,
+    speeds: person.starting_speeds(),
+    at: 0,
+    activity: :returning,
+    buckets: 0,
+  })
+
   Chain { course, workers }
 }
 
@@ -119,12 +138,26 @@ pub fn Chain.step(edit self, end: Time) {
   claim old @now < @now <= end and @continues(old self)
   claim rules.is_fair_step(old self, self)
 
+  @make_changes()
   @start_jobs()
   spec started = self
-  @walk(motion.steady_time(self, end - @now))
+  next_change = @course.changes.get(@changes_made)?.time else end
+  @walk(motion.steady_time(self, min(end, next_change) - @now))
   spec walked = self
   @finish_jobs()
   proof phases_are_fair(old self, started, walked, self)
+}
+
+fn Chain.make_changes(edit self) {
+  claim @now == old @now and @continues(old self)
+
+  while @course.changes.get(@changes_made) is some(change) and change.time <= @now {
+    for edit worker in @workers {
+      if worker.person == change.person { worker.speeds = change.speeds }
+    }
+
+    @changes_made += 1
+  }
 }
 
 fn Chain.start_jobs(edit self) {
@@ -184,7 +217,7 @@ fn Chain.carry(edit self, i: Size, duration: Time) {
 
   if @workers[i].activity is not :carrying { return }
   at = @workers[i].at
-  goal = at + @course.stride(@workers[i].person, at, :forward) * duration
+  goal = at + @course.stride(@workers[i].speeds, at, :forward) * duration
   @workers[i].at = min(goal, @limit_ahead(i))
   if @workers[i].at != goal and i + 1 < @workers.size { @held_up += duration }
 }
@@ -195,7 +228,7 @@ fn Chain.walk_back(edit self, i: Size, duration: Time) {
 
   if @workers[i].activity is not :returning { return }
   at = @workers[i].at
-  goal = at - @course.stride(@workers[i].person, at, :back) * duration
+  goal = at - @course.stride(@workers[i].speeds, at, :back) * duration
   @workers[i].at = max(goal, @limit_behind(i))
   if @workers[i].at != goal and i > 0 { @held_up += duration }
 }

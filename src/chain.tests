@@ -1,5 +1,5 @@
 import ./plan { Stretch }
-import ./samples { meters, walker }
+import ./samples { change, meters, walker }
 
 fn last_handover(chain: Chain, giver: Size) -> Position {
   handover = chain.handovers.last_where(each => each.giver == giver) else panic("there was none")
@@ -64,4 +64,39 @@ test "slowest first settles where the theory of bucket brigades says" {
 
   // A round trip takes 5 s, and the first bucket arrives after 8 s.
   expect chain.emptied == 39
+}
+
+test "a change takes effect in mid-walk, and a stretch slows the new speed too" {
+  ana = walker(1000, 2000)
+  mud = Stretch { name: "mud", from: meters(5), to: meters(9), percent: 50 }
+  changes = [change(4000, ana, 500, 1000)]
+  course = Course { length: meters(10), stretches: [mud], fill: 1000, changes }
+  (time, place) = each((4000, 3), (6000, 4), (8000, 5), (12_000, 6))
+  expect run(course, [ana], time).workers[0].at == meters(place)
+}
+
+test "a job that's under way at a change ends on time" {
+  ana = walker(1000, 2000)
+  course = Course { length: meters(10), fill: 2000, changes: [change(1000, ana, 10, 10)] }
+  expect run(course, [ana], 1999).filled == 0 and run(course, [ana], 2000).filled == 1
+}
+
+type Walk = Int where 300 <= it <= 3000
+type Crew = List<(Walk, Walk)> where 1 <= it.size <= 5
+type Second = Int where 1 <= it < 60
+
+test "a change alters nothing before its time" (
+  crew: Crew,
+  who: u8,
+  second: Second,
+  speeds: Speeds,
+) {
+  lineup = crew.map(((loaded, empty)) => walker(loaded, empty))
+  plain = Course { length: meters(6), handover: 500, fill: 700, pour: 300 }
+  time = second * 1000
+  changes = [change(time, lineup[Int(who) % lineup.size], speeds.loaded, speeds.empty)]
+  course = Course { ..plain, changes }
+  expect Chain { ..run(course, lineup, time), course: plain } == run(plain, lineup, time)
+  expect run(course, lineup, 60_000).handovers.filter(handover => handover.time <= time)
+    == run(plain, lineup, time).handovers
 }

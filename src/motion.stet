@@ -36,7 +36,7 @@ fn velocities(chain: Chain) -> List<Int> {
   var speeds = List.filled(workers.size, 0)
   for i, worker in reverse workers {
     if worker.activity is not :carrying { continue }
-    speeds[i] = chain.course.stride(worker.person, worker.at, :forward)
+    speeds[i] = chain.course.stride(worker.speeds, worker.at, :forward)
     if i + 1 < workers.size and workers[i + 1].at == worker.at {
       speeds[i] = min(speeds[i], speeds[i + 1])
     }
@@ -44,7 +44,7 @@ fn velocities(chain: Chain) -> List<Int> {
 
   for i, worker in workers {
     if worker.activity is not :returning { continue }
-    speeds[i] = -chain.course.stride(worker.person, worker.at, :back)
+    speeds[i] = -chain.course.stride(worker.speeds, worker.at, :back)
     if i > 0 and workers[i - 1].at == worker.at {
       speeds[i] = max(speeds[i], min(speeds[i - 1], 0))
     }

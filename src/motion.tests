@@ -1,7 +1,7 @@
 // Compares the chain with a plain model that takes one tick at a time, and calls none of its code.
 import ./chain { Handover }
-import ./plan { Person, Stretch }
-import ./samples { meters, walker }
+import ./plan { Person, Speeds, Stretch }
+import ./samples { change, meters, walker }
 
 // `busy` counts down the ticks that are left of a job.
 data Walker { at: Int = 0, has_bucket: Bool = false, busy: Int = 0 }
@@ -74,9 +74,19 @@ fn Model.finish_jobs(edit self, now: Time) {
 
 fn expect_same_as_model(course: Course, lineup: [Person], time: Time) {
   var model = Model { walkers: lineup.map(_ => Walker {}) }
+  var people = copy lineup
   for now in 1..=time {
+    // This tick runs from now - 1 to now.
+    for due in course.changes.filter(each => each.time == now - 1) {
+      for i, person in lineup {
+        if person != due.person { continue }
+        people[i].loaded = due.speeds.loaded
+        people[i].empty = due.speeds.empty
+      }
+    }
+
     model.start_jobs(course)
-    model.walk(course, lineup)
+    model.walk(course, people)
     model.finish_jobs(now)
   }
 
@@ -94,6 +104,7 @@ type Brisk = Int where 1000 <= it <= 10_000
 type Brief = Int where 0 <= it <= 150
 type Decimeter = Int where 0 <= it <= 10
 type Share = Int where 20 <= it <= 100
+type Tenth = Int where 1 <= it < 40
 type Few<T> = List<T> where it.size <= 5
 
 test "a run is the same as one that's taken tick by tick" (
@@ -101,6 +112,7 @@ test "a run is the same as one that's taken tick by tick" (
   others: Few<(Brisk, Brisk)>,
   slow: Few<(Decimeter, Decimeter, Share)>,
   jobs: (Brief, Brief, Brief),
+  tiring: Few<(Tenth, u8, Speeds)>,
 ) {
   stretches = slow.map(((a, b, percent)) => Stretch {
     name: "slow",
@@ -109,8 +121,20 @@ test "a run is the same as one that's taken tick by tick" (
     percent,
   })
 
-  course = Course { length: meters(1), stretches, handover: jobs.0, fill: jobs.1, pour: jobs.2 }
   lineup = [walker(first.0, first.1)] + others.map(((loaded, empty)) => walker(loaded, empty))
+  changes = tiring.sorted_by(each => each.0).map(((tenth, who, speeds)) => {
+    change(100 * tenth, lineup[Int(who) % lineup.size], speeds.loaded, speeds.empty)
+  })
+
+  course = Course {
+    length: meters(1),
+    stretches,
+    handover: jobs.0,
+    fill: jobs.1,
+    pour: jobs.2,
+    changes,
+  }
+
   expect_same_as_model(course, lineup, 4000)
 }
 

@@ -21,18 +21,30 @@ pub type Stride = Int where 1 <= it <= 10_000_000
 
 pub type Direction = forward | back
 
+pub data Speeds { loaded: Speed, empty: Speed }
+
+// Someone in the crew, with the speeds that they start with.
 pub data Person { name: Text, loaded: Speed, empty: Speed }
+
+pub fn Person.starting_speeds(self) -> Speeds { Speeds { loaded: @loaded, empty: @empty } }
+
+// From `time` on, this person has these speeds.
+pub data Change { time: Time, person: Person, speeds: Speeds }
+
+// In order of time. Those at one time are in the plan's order.
+pub type Changes = List<Change> where every i in 1..it.size { it[i - 1].time <= it[i].time }
 
 // A part of the route on which everyone keeps only `percent` of their speed.
 pub data Stretch { name: Text, from: Position, to: Position, percent: Percent }
 
-// The route, and how long each job on it takes.
+// What every lineup faces: the route, how long each job on it takes, and whose speeds change.
 pub data Course {
   length: Length,
   stretches: List<Stretch> = [],
   handover: Time = 0,
   fill: Time = 0,
   pour: Time = 0,
+  changes: Changes = [],
 }
 
 // People in order from the source.
@@ -63,15 +75,15 @@ fn Stretch.is_underfoot(self, at: Position, direction: Direction) -> Bool {
 }
 
 // How fast a person goes if nobody is in the way. Where stretches overlap, the slowest one counts.
-pub fn Course.stride(self, person: Person, at: Position, direction: Direction) -> Stride {
-  claim result <= 1000 * if direction is :forward { person.loaded } else { person.empty }
+pub fn Course.stride(self, speeds: Speeds, at: Position, direction: Direction) -> Stride {
+  claim result <= 1000 * if direction is :forward { speeds.loaded } else { speeds.empty }
 
   var percent: Percent = 100
   for stretch in @stretches {
     if stretch.is_underfoot(at, direction) { percent = min(percent, stretch.percent) }
   }
 
-  speed = if direction is :forward { person.loaded } else { person.empty }
+  speed = if direction is :forward { speeds.loaded } else { speeds.empty }
   speed * percent * 10
 }
 

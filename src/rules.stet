@@ -1,5 +1,6 @@
 // What may happen in one step of a chain, for the claims in chain.stet. It calls none of that code.
-import ./chain { Activity, Chain, Worker }
+import ./chain { Activity, Chain }
+import ./plan { Change, Person, Speeds }
 
 // Whether a chain can get from `start` to `end` by fair steps alone.
 pub spec fn leads_to(start: Chain, end: Chain) -> Bool {
@@ -15,6 +16,7 @@ pub spec fn is_fair_step(before: Chain, after: Chain) -> Bool {
     and keeps_buckets_in_place(before, after)
     and follows_jobs(before, after)
     and keeps_to_speeds(before, after)
+    and stops_at_changes(before, after)
     and logs_handovers(before, after)
     and blames_only_neighbors(before, after)
 }
@@ -61,16 +63,38 @@ pub spec fn follows_jobs(before: Chain, after: Chain) -> Bool {
 // A bucket has to be carried all the way: nobody goes the wrong way, or faster than the plan says.
 pub spec fn keeps_to_speeds(before: Chain, after: Chain) -> Bool {
   after.workers.size == before.workers.size and every i, worker in before.workers {
-    is_within_reach(worker, task(before, i), after.workers[i].at, after.now - before.now)
+    speeds = speeds_at(before.course.changes, worker.person, before.now)
+    is_within_reach(
+      speeds,
+      task(before, i),
+      after.workers[i].at - worker.at,
+      after.now - before.now,
+    )
   }
 }
 
+// So the speeds that someone has as a step begins are theirs at every moment of it.
+pub spec fn stops_at_changes(before: Chain, after: Chain) -> Bool {
+  every change in before.course.changes { not before.now < change.time < after.now }
+}
+
+pub spec fn speeds_at(changes: [Change], person: Person, now: Int) -> Speeds {
+  speeds_after(changes.filter(change => change.time <= now), person)
+}
+
+// The speeds from a person's latest change among these, or else those that they started with.
+pub spec fn speeds_after(changes: [Change], person: Person) -> Speeds {
+  latest = changes.last() else return Speeds { loaded: person.loaded, empty: person.empty }
+  if latest.person == person { return latest.speeds }
+  speeds_after(changes[..changes.size - 1], person)
+}
+
 // A speed of 1 mm/s covers 1000 nm in a tick. Someone with a job stands still.
-pub spec fn is_within_reach(worker: Worker, activity: Activity, to: Int, ticks: Int) -> Bool {
+pub spec fn is_within_reach(speeds: Speeds, activity: Activity, moved: Int, ticks: Int) -> Bool {
   match activity {
-    :carrying => 0 <= to - worker.at <= worker.person.loaded * 1000 * ticks
-    :returning => 0 <= worker.at - to <= worker.person.empty * 1000 * ticks
-    else => to == worker.at
+    :carrying => 0 <= moved <= speeds.loaded * 1000 * ticks
+    :returning => 0 <= -moved <= speeds.empty * 1000 * ticks
+    else => moved == 0
   }
 }
 

@@ -1,10 +1,14 @@
 // Helpers that several test files share.
-import ./plan { Person, Speed, nanometers_per_meter }
+import ./plan { Change, Person, Speed, Speeds, Time, nanometers_per_meter }
 
 pub fn meters(count: Int) -> Int { count * nanometers_per_meter }
 
 pub fn walker(loaded: Speed, empty: Speed) -> Person {
   Person { name: "{loaded}/{empty}", loaded, empty }
+}
+
+pub fn change(time: Time, person: Person, loaded: Speed, empty: Speed) -> Change {
+  Change { time, person, speeds: Speeds { loaded, empty } }
 }
 
 const crowded_files = embed "../test/crowded/"

@@ -18,7 +18,7 @@ spec fn Chain.has_walked(self, before: Chain, ticks: Int, first_carrier: Int, co
     has_moved = if was.activity is :carrying { i >= first_carrier } else { i < count }
     worker.activity == was.activity
       and if has_moved {
-        rules.is_within_reach(was, was.activity, worker.at, ticks)
+        rules.is_within_reach(was.speeds, was.activity, worker.at - was.at, ticks)
       } else {
         worker.at == was.at
       }
