@@ -226,3 +226,35 @@ test "the picture's counters end at the report's numbers" with scenarios {
     expect (rows[4], rows[7]) == (30, 24)
   })
 }
+
+const trio = """
+  route: 20 m
+  time: 10 min
+  handover: 1 s
+  person: Ana, loaded 1.1 m/s, empty 1.6 m/s
+  person: Ben, loaded 0.5 m/s, empty 1.3 m/s
+  person: Cleo, loaded 1.6 m/s, empty 1.9 m/s
+  """
+
+fn expect_refused(lines: Str, message: Str) {
+  with_plan("{trio}\n{lines}\n", () => {
+    expect run_command("plan")
+      == CommandResult { exit_code: 1, stderr: "bucket-chain: {message}\n" }
+  })
+}
+
+test "a change at the run's end is a mistake" with scenarios {
+  expect_refused(
+    "change: 10 min, Ana, loaded 0.6 m/s, empty 1 m/s",
+    "plan:7: expected a time in whole seconds, after 0 s and before 10 min",
+  )
+}
+
+test "two people can change at one time, but one can't change twice" with scenarios {
+  lines = """
+    change: 2 min, Ana, loaded 0.6 m/s, empty 1 m/s
+    change: 120 s, Ben, loaded 0.4 m/s, empty 1 m/s
+    change: 120 s, ana, loaded 0.7 m/s, empty 1 m/s
+    """
+  expect_refused(lines, "plan:9: Ana already changes at 2 min")
+}

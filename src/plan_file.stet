@@ -1,14 +1,15 @@
 // Reads a plan, which has one `word: value` on each line. README.md describes the format.
 import unicode
 import ./plan {
-  Course, Length, Lineup, Person, Plan, Position, Speed, Stretch, Time, is_whole_crew,
+  Change, Changes, Course, Length, Lineup, Person, Plan, Position, Speed, Speeds, Stretch, Time,
+  is_whole_crew,
 }
 import ./quantity
 
 // `line` is none if the mistake is something that the plan lacks.
 pub data Mistake { line: Int?, message: Text }
 
-type Word = route | time | handover | fill | pour | slow | person | lineup
+type Word = route | time | handover | fill | pour | slow | person | lineup | change
 
 data Entry { line: Int, word: Word, value: Str }
 
@@ -21,7 +22,7 @@ pub fn parse(text: Str) -> Plan {
 
   entries = read_entries(text)
   length = read_length(required(entries, :route))
-  course = Course {
+  var course = Course {
     length,
     stretches: entries
       .filter(entry => entry.word is :slow)
@@ -34,6 +35,7 @@ pub fn parse(text: Str) -> Plan {
   time = read_run_time(required(entries, :time))
   crew = read_crew(entries)
   lineups = entries.filter(entry => entry.word is :lineup).map(entry => read_lineup(entry, crew))
+  course.changes = read_changes(entries, crew, time)
   Plan { course, crew, time, lineups }
 }
 
@@ -134,8 +136,13 @@ fn read_crew(entries: [Entry]) -> Lineup {
 fn read_person(entry: Entry) -> Person {
   usage = entry.mistake("expected a line like person: Ana, loaded 0.8 m/s, empty 1.4 m/s")
   [name, first, second] = entry.parts() else fail usage
-  Person {
-    name: read_name(entry, name),
+  known_as = read_name(entry, name)
+  Speeds { loaded, empty } = read_speeds(entry, first, second, usage)
+  Person { name: known_as, loaded, empty }
+}
+
+fn read_speeds(entry: Entry, first: Str, second: Str, usage: Mistake) -> Speeds {
+  Speeds {
     loaded: read_speed(entry, first.strip_prefix("loaded") else fail usage),
     empty: read_speed(entry, second.strip_prefix("empty") else fail usage),
   }
@@ -143,6 +150,12 @@ fn read_person(entry: Entry) -> Person {
 
 fn read_speed(entry: Entry, text: Str) -> Speed {
   quantity.read_speed(text) else fail entry.mistake("expected a speed from 0.01 m/s to 10 m/s")
+}
+
+fn find_person(entry: Entry, text: Str, crew: [Person]) -> Person {
+  name = read_name(entry, text)
+  crew.first_where(each => unicode.name_key(each.name) == unicode.name_key(name))
+    else fail entry.mistake("nobody is called {name}")
 }
 
 fn read_lineup(entry: Entry, crew: [Person]) -> Lineup {
@@ -154,9 +167,7 @@ fn read_lineup(entry: Entry, crew: [Person]) -> Lineup {
     invariant lineup.all_distinct(person => person)
     invariant every person in lineup { crew.has(person) }
 
-    name = read_name(entry, part)
-    person = crew.first_where(each => unicode.name_key(each.name) == unicode.name_key(name))
-      else fail entry.mistake("nobody is called {name}")
+    person = find_person(entry, part, crew)
     if lineup.has(person) { fail entry.mistake("{person.name} is in this lineup twice") }
     lineup.push(person)
   }
@@ -166,4 +177,37 @@ fn read_lineup(entry: Entry, crew: [Person]) -> Lineup {
   }
 
   lineup
+}
+
+fn read_changes(entries: [Entry], crew: [Person], end: Time) -> Changes {
+  var changes = List<Change>(), seen = Set<(Time, Person)>()
+  for entry in entries.filter(each => each.word is :change) {
+    change = read_change(entry, crew, end)
+    if not seen.add((change.time, change.person)) {
+      fail entry.mistake(
+        "{change.person.name} already changes at {quantity.time_text(change.time)}"
+      )
+    }
+
+    changes.push(change)
+  }
+
+  changes.sorted_by(change => change.time)
+}
+
+fn read_change(entry: Entry, crew: [Person], end: Time) -> Change {
+  usage = entry.mistake("expected a line like change: 20 min, Ana, loaded 0.4 m/s, empty 1 m/s")
+  [when, name, first, second] = entry.parts() else fail usage
+  Change {
+    time: read_change_time(entry, when, end),
+    person: find_person(entry, name, crew),
+    speeds: read_speeds(entry, first, second, usage),
+  }
+}
+
+fn read_change_time(entry: Entry, text: Str, end: Time) -> Time {
+  if quantity.read_time(text) is some(time) and time % 1000 == 0 and 0 < time < end { return time }
+  fail entry.mistake(
+    "expected a time in whole seconds, after 0 s and before {quantity.time_text(end)}"
+  )
 }

@@ -1,10 +1,13 @@
-import ./samples { meters }
+import ./samples { change, meters }
 
 const smallest = "route: 30 m\ntime: 1 min\nhandover: 2 s\nperson: Ana, loaded 1 m/s, empty 2 m/s\n"
 
 const everything = """
   # The lines can come in any order.
   lineup: zoë lee, Ana
+  change: 5 min, zoë lee, loaded 0.5 m/s, empty 1 m/s
+  change: 300 s, Ana, loaded 0.6 m/s, empty 1.1 m/s
+  change: 0.5 min, Ana, loaded 0.7 m/s, empty 1.2 m/s
   Route: 30 m   # to the tank
   slow: stairs, 10 m to 12.5 m, 40%
   time: 10 min
@@ -26,6 +29,11 @@ test "every kind of line is read" {
     handover: 1500,
     fill: 3000,
     pour: 2000,
+    changes: [
+      change(30_000, ana, 700, 1200),
+      change(300_000, zoe, 500, 1000),
+      change(300_000, ana, 600, 1100),
+    ],
   }
 
   expect parse(everything)
@@ -54,6 +62,14 @@ test "a wrong line is refused, with its number and the reason" {
     ("lineup: Ana, Ben", "nobody is called Ben"),
     ("lineup: Ana, ana", "Ana is in this lineup twice"),
     ("lineup: Ana\nperson: Ben, loaded 1 m/s, empty 2 m/s", "leaves out Ben"),
+    ("change: 5 s, Ana, loaded 1 m/s", "expected a line like change:"),
+    ("change: 5 s, Ana, 1 m/s, 2 m/s", "expected a line like change:"),
+    ("change: 0 s, Ana, loaded 1 m/s, empty 2 m/s", "after 0 s and before 1 min"),
+    ("change: 60 s, Ana, loaded 1 m/s, empty 2 m/s", "after 0 s and before 1 min"),
+    ("change: 1.5 s, Ana, loaded 1 m/s, empty 2 m/s", "in whole seconds"),
+    ("change: soon, Ana, loaded 1 m/s, empty 2 m/s", "expected a time"),
+    ("change: 5 s, Ben, loaded 1 m/s, empty 2 m/s", "nobody is called Ben"),
+    ("change: 5 s, Ana, loaded 1 m/s, empty 11 m/s", "expected a speed"),
   )
   _ = parse(smallest + line) catch mistake {
     expect mistake.line == 5
