@@ -28,6 +28,7 @@ pub type Chain {
   pub readonly filled: Int = 0,
   pub readonly emptied: Int = 0,
   pub readonly handovers: List<Handover> = [],
+  pub readonly pours: List<Time> = [],  // when each one ended
 
   // The milliseconds, added up over the crew, in which a neighbor cut someone's stride short.
   pub readonly held_up: Int = 0,
@@ -46,6 +47,10 @@ pub type Chain {
 
   // No bucket is lost, and none appears from nowhere.
   claim @filled == @emptied + @workers.sum(worker => worker.buckets)
+
+  // Each delivery is recorded once, in order.
+  claim @pours.size == @emptied and every end in @pours { 0 < end <= @now }
+  claim every i in 1..@pours.size { @pours[i - 1] <= @pours[i] }
 
   // Buckets are filled at the source, emptied at the far end, and passed between neighbors who
   // stand at the same spot.
@@ -270,6 +275,7 @@ fn Chain.finish_job(edit self, i: Size) {
     :pouring(end) if end <= @now => {
       @workers[i].let_go()
       @emptied += 1
+      @pours.push(@now)
     }
     else => {}
   }

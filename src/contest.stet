@@ -2,7 +2,8 @@
 import cores
 import ./chain { Chain, run }
 import ./lineups { Candidate }
-import ./plan { Plan, Time, is_whole_crew }
+import ./periods { Period }
+import ./plan { Course, Plan, Time, is_whole_crew }
 import ./settling { Balance, Point }
 
 // How one lineup did. It leaves out the handovers, since hundreds of trials are kept at once.
@@ -13,12 +14,20 @@ pub type Trial {
   pub readonly delivered: Int,
   pub readonly carried: Int,
   pub readonly held_up: Int,
-  pub readonly points: List<Point>,
+  pub readonly points: List<Point>,  // in the last period
 }
   claim @filled == @delivered + @carried
   claim 0 <= @carried <= @candidate.lineup.size
 
 pub fn Trial.balance(self) -> Balance { settling.balance(@points) }
+
+// This runs the lineup again, since only a few trials' periods are ever reported.
+pub fn Trial.periods(self, course: Course) -> List<Period> {
+  proved require @describes(run(course, @candidate.lineup, @time))
+  claim result.sum(period => period.delivered) == @delivered
+
+  periods.split(run(course, @candidate.lineup, @time))
+}
 
 // Lower is better. Among lineups that delivered as many, one that settles goes first, and then the
 // one whose people get in each other's way least.

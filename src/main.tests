@@ -1,6 +1,6 @@
 // These tests run the real main on a simulated machine.
 import server/scenarios { CommandResult, read_file, run_command, write_file }
-import ./samples { crowded }
+import ./samples { compared, crowded }
 
 const stairs: [u8] = embed "../examples/stairs.txt"
 
@@ -257,4 +257,21 @@ test "two people can change at one time, but one can't change twice" with scenar
     change: 120 s, ana, loaded 0.7 m/s, empty 1 m/s
     """
   expect_refused(lines, "plan:9: Ana already changes at 2 min")
+}
+
+test "the reports of plans with changes" with scenarios {
+  (name, command) = each(("three_changes", "plan --all"), ("alone", "plan"))
+  with_plan(compared("{name}.plan"), () => {
+    expect run_command(command) == CommandResult { stdout: compared("{name}.report") }
+  })
+}
+
+test "a lineup that had settled before a late change hasn't in the table or its corner"
+    with scenarios {
+  with_plan(concat([stairs, "change: 599 s, Ben, loaded 0.4 m/s, empty 1 m/s\n"]), () => {
+    report = run_command("plan").stdout
+    expect report.count("too few to tell") == 3 and not report.contains("%  settled")
+    svg = read_file("bucket-chain.svg") else panic("it was saved")
+    expect svg.count(">too few to tell, held up") == 3
+  })
 }

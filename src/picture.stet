@@ -10,7 +10,7 @@ import ./film { Film }
 import ./labels { Flag }
 import ./layout { chart_height, chart_top, margin, pixels, text_width, width, x_of }
 import ./plan { Person, Plan }
-import ./quantity { speed_text, time_text }
+import ./quantity { speeds_text, time_text }
 import ./report
 import ./scenery
 import ./stretches
@@ -104,7 +104,7 @@ fn heading(caption: [Text]) -> Html {
 // A person's whole name, after their tag if they have one, and their speeds.
 fn legend_entry(person: Person, label: Str) -> (Text, Text) {
   who: Text = if label == person.name { label } else { "{label} {person.name}" }
-  (who, " loaded {speed_text(person.loaded)}, empty {speed_text(person.empty)}")
+  (who, " {speeds_text(person.starting_speeds())}")
 }
 
 // The key to the crew's colors and tags, and its height. Long names leave room for fewer columns.

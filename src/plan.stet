@@ -55,7 +55,7 @@ pub data Plan {
   crew: Lineup,                // in the order that they were entered
   time: Time,                  // how long each lineup works
   lineups: List<Lineup> = [],  // the trainer's own ideas
-} where not crew.is_empty(), time > 0
+} where not crew.is_empty(), time > 0, course.changes.all(change => 0 < change.time < time)
 
 // Whether a lineup has everyone in the crew exactly once, and nobody else.
 pub spec fn is_whole_crew(lineup: [Person], crew: [Person]) -> Bool {

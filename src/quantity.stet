@@ -1,6 +1,6 @@
 // Reads and writes numbers with their units. Each reader returns none for a wrong unit, and for a
 // number that's malformed or out of range.
-import ./plan { Percent, Position, Speed, Time, nanometers_per_meter }
+import ./plan { Percent, Position, Speed, Speeds, Time, nanometers_per_meter }
 
 type Thousandths = Decimal(3)
 
@@ -54,7 +54,9 @@ pub fn distinct_distance_texts(a: Position, b: Position) -> (Text, Text) {
   (rounded_distance_text(a, decimals), rounded_distance_text(b, decimals))
 }
 
-pub fn speed_text(speed: Speed) -> Text { "{plain(speed)} m/s" }
+pub fn speeds_text(speeds: Speeds) -> Text {
+  "loaded {plain(speeds.loaded)} m/s, empty {plain(speeds.empty)} m/s"
+}
 
 // A stopwatch's reading, such as 4:05, in whole seconds.
 pub fn clock_text(time: Time) -> Text {

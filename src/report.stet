@@ -2,21 +2,26 @@
 import unicode
 import ./contest { Contest, Trial }
 import ./lineups
-import ./quantity { clock_text, distance_text, rounded_distance_text, time_text }
+import ./periods { Period }
+import ./plan { Person }
+import ./quantity { clock_text, distance_text, rounded_distance_text, speeds_text, time_text }
 import ./settling { Point }
 
 pub fn text(contest: Contest, lists_all: Bool) -> Text {
   best = contest.recommended()
-  sections: List<Text> = [
+  (course, lineup) = (contest.plan.course, best.candidate.lineup)
+  var sections: List<Text> = [
     "{summary(contest)}\nEach lineup is listed from the source to the far end.\n",
     comparison(if lists_all { contest.trials } else { contest.highlights() }),
     recommendation(contest),
   ]
-  if best.points.is_empty() {
-    sections.join("\n")
-  } else {
-    (sections + [handover_points(best)]).join("\n")
+  if not course.changes.is_empty() {
+    sections.append(best.periods(course).map(period => period_text(period, lineup)))
+  } else if not best.points.is_empty() {
+    sections.push(handover_points(best.points, lineup))
   }
+
+  sections.join("\n")
 }
 
 pub fn summary(contest: Contest) -> Text {
@@ -69,10 +74,22 @@ fn recommendation(contest: Contest) -> Text {
   lines
 }
 
-fn handover_points(trial: Trial) -> Text {
-  lineup = trial.candidate.lineup
+fn deliveries(period: Period) -> Text {
+  "From {clock_text(period.from)}: {period.delivered} delivered, {period.hourly_rate()} an hour\n"
+}
+
+fn period_text(period: Period, lineup: [Person]) -> Text {
+  var lines = deliveries(period)
+  for change in period.changes {
+    lines.add("{change.person.name} changes to {speeds_text(change.speeds)}\n")
+  }
+
+  lines + handover_points(period.points, lineup)
+}
+
+fn handover_points(points: [Point], lineup: [Person]) -> Text {
   var rows = List<List<Text>>()
-  for i, point in trial.points {
+  for i, point in points {
     rows.push(["{lineup[i].name} to {lineup[i + 1].name}", point_text(point)])
   }
 

@@ -18,6 +18,7 @@ pub spec fn is_fair_step(before: Chain, after: Chain) -> Bool {
     and keeps_to_speeds(before, after)
     and stops_at_changes(before, after)
     and logs_handovers(before, after)
+    and logs_pours(before, after)
     and blames_only_neighbors(before, after)
 }
 
@@ -112,6 +113,12 @@ pub spec fn logs_handovers(before: Chain, after: Chain) -> Bool {
     and every i in 0..pairs {
       added.count(entry => entry.giver == i) == Int(loses(before, after, i))
     }
+}
+
+// The periods' deliveries come from this log.
+pub spec fn logs_pours(before: Chain, after: Chain) -> Bool {
+  after.pours
+    == if after.emptied == before.emptied { before.pours } else { before.pours + [after.now] }
 }
 
 // Time only counts as held up in a step that leaves someone up against a neighbor.

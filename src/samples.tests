@@ -12,9 +12,16 @@ pub fn change(time: Time, person: Person, loaded: Speed, empty: Speed) -> Change
 }
 
 const crowded_files = embed "../test/crowded/"
+const compared_files = embed "../test/compared/"
 
 // A plan whose picture has little room for its labels, or that plan's report.
 pub fn crowded(file: Str) -> Text {
   (_, bytes) = crowded_files.first_where(each => each.0 == file) else panic("there's no {file}")
+  bytes.utf8_lossy()
+}
+
+// A plan with changes or stations, or that plan's report.
+pub fn compared(file: Str) -> Text {
+  (_, bytes) = compared_files.first_where(each => each.0 == file) else panic("there's no {file}")
   bytes.utf8_lossy()
 }

@@ -16,11 +16,19 @@ pub type Point =
 // A whole lineup settles once its last point does.
 pub type Balance = alone | too_short | settled(since: Time) | unsettled
 
-// One point for each pair of neighbors, in order from the source.
+// The points of a run's last period, which is all of it if nobody changes.
 pub fn points(chain: Chain) -> List<Point> {
+  points_between(chain, chain.course.changes.last()?.time else 0, chain.now)
+}
+
+// One point for each pair of neighbors, in order from the source. Only the handovers that end after
+// `from`, and by `to`, are judged.
+pub fn points_between(chain: Chain, from: Time, to: Time) -> List<Point> {
+  first = chain.handovers.partition_point(handover => handover.time <= from)
+  end = chain.handovers.partition_point(handover => handover.time <= to)
   tolerance = chain.course.length * tolerance_percent / 100 / chain.workers.size
   var by_pair = List.filled(chain.workers.size - 1, List<Handover>())
-  for handover in chain.handovers { by_pair[handover.giver].push(handover) }
+  for handover in chain.handovers[first..end] { by_pair[handover.giver].push(handover) }
   by_pair.map(handovers => judge(handovers, chain.workers.size, tolerance))
 }
 

@@ -36,6 +36,7 @@ spec fn Chain.has_counts_of(self, before: Chain) -> Bool {
   @filled == before.filled
     and @emptied == before.emptied
     and @handovers == before.handovers
+    and @pours == before.pours
     and @workers.size == before.workers.size
 }
 
@@ -46,6 +47,7 @@ spec fn Chain.has_finished_jobs(self, before: Chain, count: Int) -> Bool {
     and before.workers[count - 1].activity is :pouring(_)
   @filled == before.filled + Int(has_filled)
     and @emptied == before.emptied + Int(has_poured)
+    and rules.logs_pours(before, self)
     and @held_up == before.held_up
     and @workers.size == before.workers.size
     and every i, worker in @workers {
