@@ -30,7 +30,8 @@ pub type Chain {
   pub readonly handovers: List<Handover> = [],
   pub readonly pours: List<Time> = [],  // when each one ended
 
-  // The milliseconds, added up over the crew, in which a neighbor cut someone's stride short.
+  // The milliseconds, added up over the crew, in which a neighbor or a station cut someone's
+  // stride short.
   pub readonly held_up: Int = 0,
 
   // How many of the course's changes have taken effect.
@@ -39,6 +40,12 @@ pub type Chain {
   // Nobody passes anybody, or leaves the route.
   claim every i in 1..@workers.size { @workers[i - 1].at <= @workers[i].at }
   claim every worker in @workers { worker.at <= @course.length }
+
+  // With stations, nobody leaves their own leg, and every handover is exactly at a station.
+  claim @course.stations.is_empty() or @course.stations.size == @workers.size - 1
+  claim every i, station in @course.stations { @workers[i].at <= station <= @workers[i + 1].at }
+  claim @course.stations.is_empty()
+    or every handover in @handovers { @course.stations.get(handover.giver) == handover.at }
 
   // Nobody holds more than one bucket.
   claim every worker in @workers {
@@ -87,19 +94,23 @@ pub type Chain {
     finish_job,
   ] { rules.leads_to(old self, self) }
 
-// Nobody has a station: everyone starts at the source with empty hands.
+// Everyone starts with empty hands, at the source or else at the station that begins their leg.
 pub fn Chain.new(course: Course, lineup: [Person]) -> Chain {
+  require course.suits(lineup.size)
   claim result.course == course and result.is_lineup(lineup)
   claim result.now == 0
     and result.filled == 0
     and result.emptied == 0
     and result.handovers.is_empty()
-  claim every worker in result.workers { worker.at == 0 and worker.activity is :returning }
+  claim every i, worker in result.workers {
+    worker.activity is :returning
+      and worker.at == if i == 0 or course.stations.is_empty() { 0 } else { course.stations[i - 1] }
+  }
 
-  workers = lineup.map(person => Worker {
-    person,
-    speeds: person.starting_speeds(),
-    at: 0,
+  workers = List.filled_by(lineup.size, i => Worker {
+    person: lineup[i],
+    speeds: lineup[i].starting_speeds(),
+    at: course.leg_start(i),
     activity: :returning,
     buckets: 0,
   })
@@ -109,6 +120,7 @@ pub fn Chain.new(course: Course, lineup: [Person]) -> Chain {
 
 // A lineup's chain, after it has worked for `time`.
 pub fn run(course: Course, lineup: [Person], time: Time) -> Chain {
+  require course.suits(lineup.size)
   claim result.course == course and result.is_lineup(lineup) and result.now == time
   claim rules.leads_to(Chain(course, lineup), result)
 
@@ -239,11 +251,11 @@ fn Chain.walk_back(edit self, i: Size, duration: Time) {
 }
 
 fn Chain.limit_ahead(self, i: Size) -> Position {
-  if i + 1 < @workers.size { @workers[i + 1].at } else { @course.length }
+  if i + 1 < @workers.size { min(@workers[i + 1].at, @course.leg_end(i)) } else { @course.length }
 }
 
 fn Chain.limit_behind(self, i: Size) -> Position {
-  if i > 0 { @workers[i - 1].at } else { 0 }
+  if i > 0 { max(@workers[i - 1].at, @course.leg_start(i)) } else { 0 }
 }
 
 fn Chain.finish_jobs(edit self) {

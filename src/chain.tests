@@ -100,3 +100,36 @@ test "a change alters nothing before its time" (
   expect run(course, lineup, 60_000).handovers.filter(handover => handover.time <= time)
     == run(plain, lineup, time).handovers
 }
+
+// Ben waits 3 s for the first bucket. Ana is back with the next at 9 s, and he isn't until 21 s.
+test "whoever reaches a station first waits there, and is held up" {
+  course = Course {
+    length: meters(10),
+    stations: [meters(2)],
+    handover: 1000,
+    fill: 1000,
+    pour: 1000,
+  }
+
+  lineup = [walker(1000, 1000), walker(1000, 1000)]
+  expect run(course, lineup, 0).workers.map(worker => worker.at) == [0, meters(2)]
+
+  chain = run(course, lineup, 22_000)
+  expect chain.held_up == 3000 + 12_000
+  expect chain.handovers.map(handover => (handover.at, handover.time))
+    == [(meters(2), 4000), (meters(2), 22_000)]
+}
+
+test "waiting at a station takes one step, however long it lasts" {
+  var chain = Chain(Course { length: meters(10), stations: [meters(2)] }, [
+    walker(1000, 1000),
+    walker(10, 10),
+  ])
+  var steps = 0
+  while chain.now < 3_600_000 {
+    chain.step(3_600_000)
+    steps += 1
+  }
+
+  expect chain.emptied == 2 and steps < 50
+}

@@ -16,7 +16,7 @@ pub fn steady_time(chain: Chain, limit: Time) -> Time {
       ticks = min(ticks, end - chain.now)
     }
 
-    if ticks_on_same_ground(chain.course, worker.at, speeds[i]) is some(ground) {
+    if ticks_on_same_ground(chain.course, i, worker.at, speeds[i]) is some(ground) {
       ticks = min(ticks, ground)
     }
 
@@ -30,12 +30,13 @@ pub fn steady_time(chain: Chain, limit: Time) -> Time {
 }
 
 // Each worker's nanometers per tick, which are negative toward the source. Someone who is up
-// against a neighbor goes no faster than that neighbor makes way.
+// against a neighbor goes no faster than that neighbor makes way, and someone at the end of their
+// leg waits there.
 fn velocities(chain: Chain) -> List<Int> {
   workers = chain.workers
   var speeds = List.filled(workers.size, 0)
   for i, worker in reverse workers {
-    if worker.activity is not :carrying { continue }
+    if worker.activity is not :carrying or worker.at == chain.course.leg_end(i) { continue }
     speeds[i] = chain.course.stride(worker.speeds, worker.at, :forward)
     if i + 1 < workers.size and workers[i + 1].at == worker.at {
       speeds[i] = min(speeds[i], speeds[i + 1])
@@ -43,7 +44,7 @@ fn velocities(chain: Chain) -> List<Int> {
   }
 
   for i, worker in workers {
-    if worker.activity is not :returning { continue }
+    if worker.activity is not :returning or worker.at == chain.course.leg_start(i) { continue }
     speeds[i] = -chain.course.stride(worker.speeds, worker.at, :back)
     if i > 0 and workers[i - 1].at == worker.at {
       speeds[i] = max(speeds[i], min(speeds[i - 1], 0))
@@ -53,10 +54,10 @@ fn velocities(chain: Chain) -> List<Int> {
   speeds
 }
 
-// The whole ticks before a walker reaches a stretch's edge or the route's end, or none for someone
-// who is standing still.
-fn ticks_on_same_ground(course: Course, at: Position, velocity: Int) -> Int? {
+// The whole ticks before the walker at i reaches a stretch's edge or their leg's end, or none for
+// someone who is standing still.
+fn ticks_on_same_ground(course: Course, i: Size, at: Position, velocity: Int) -> Int? {
   if velocity == 0 { return none }
   direction: Direction = if velocity > 0 { :forward } else { :back }
-  course.distance_to_edge(at, direction) / velocity.abs()
+  course.distance_to_edge(i, at, direction) / velocity.abs()
 }

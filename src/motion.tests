@@ -42,17 +42,17 @@ fn Model.walk(edit self, course: Course, lineup: [Person]) {
   for i in reverse 0..lineup.size {
     if @walkers[i].busy > 0 or not @walkers[i].has_bucket { continue }
     wanted = model_stride(course, lineup[i].loaded, @walkers[i].at)
-    room = (@walkers.get(i + 1)?.at else course.length) - @walkers[i].at
+    room = (course.stations.get(i) else @walkers.get(i + 1)?.at else course.length) - @walkers[i].at
     @walkers[i].at += min(wanted, room)
-    if room < wanted and @walkers.get(i + 1)?.at == @walkers[i].at { @held_up += 1 }
+    if room < wanted and i + 1 < lineup.size { @held_up += 1 }
   }
 
   for i in 0..lineup.size {
     if @walkers[i].busy > 0 or @walkers[i].has_bucket { continue }
     wanted = model_stride(course, lineup[i].empty, @walkers[i].at - 1)
-    room = @walkers[i].at - (@walkers.get(i - 1)?.at else 0)
+    room = @walkers[i].at - (course.stations.get(i - 1) else @walkers.get(i - 1)?.at else 0)
     @walkers[i].at -= min(wanted, room)
-    if room < wanted and @walkers.get(i - 1)?.at == @walkers[i].at { @held_up += 1 }
+    if room < wanted and i > 0 { @held_up += 1 }
   }
 }
 
@@ -74,6 +74,7 @@ fn Model.finish_jobs(edit self, now: Time) {
 
 fn expect_same_as_model(course: Course, lineup: [Person], time: Time) {
   var model = Model { walkers: lineup.map(_ => Walker {}) }
+  for i, station in course.stations { model.walkers[i + 1].at = station }
   var people = copy lineup
   for now in 1..=time {
     // This tick runs from now - 1 to now.
@@ -105,6 +106,7 @@ type Brief = Int where 0 <= it <= 150
 type Decimeter = Int where 0 <= it <= 10
 type Share = Int where 20 <= it <= 100
 type Tenth = Int where 1 <= it < 40
+type Leg = Int where 1 <= it <= 199  // in millimeters
 type Few<T> = List<T> where it.size <= 5
 
 test "a run is the same as one that's taken tick by tick" (
@@ -113,6 +115,7 @@ test "a run is the same as one that's taken tick by tick" (
   slow: Few<(Decimeter, Decimeter, Share)>,
   jobs: (Brief, Brief, Brief),
   tiring: Few<(Tenth, u8, Speeds)>,
+  legs: [Leg; 5],
 ) {
   stretches = slow.map(((a, b, percent)) => Stretch {
     name: "slow",
@@ -136,6 +139,9 @@ test "a run is the same as one that's taken tick by tick" (
   }
 
   expect_same_as_model(course, lineup, 4000)
+
+  stations = List.filled_by(others.size, i => Position(legs[..i + 1].sum() * meters(1) / 1000))
+  expect_same_as_model(Course { ..course, stations }, lineup, 4000)
 }
 
 test "a long run with stairs is the same as one that's taken tick by tick" {
@@ -143,4 +149,18 @@ test "a long run with stairs is the same as one that's taken tick by tick" {
   course = Course { length: meters(30), stretches: [stairs], handover: 1500, fill: 3000, pour: 900 }
   lineup = [walker(1370, 1100), walker(610, 1930), walker(990, 730), walker(830, 1410)]
   expect_same_as_model(course, lineup, 600_000)
+}
+
+test "so is one with changes, and stations at the stairs' edge and on them" {
+  stairs = Stretch { name: "stairs", from: meters(12), to: meters(17), percent: 45 }
+  lineup = [walker(1370, 1100), walker(610, 1930), walker(990, 730), walker(830, 1410)]
+  course = Course {
+    length: meters(30),
+    stretches: [stairs],
+    handover: 1500,
+    changes: [change(100_000, lineup[1], 2010, 2300), change(170_000, lineup[3], 310, 470)],
+    stations: [meters(5), meters(12), meters(15)],
+  }
+
+  expect_same_as_model(course, lineup, 300_000)
 }

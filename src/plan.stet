@@ -37,7 +37,7 @@ pub type Changes = List<Change> where every i in 1..it.size { it[i - 1].time <= 
 // A part of the route on which everyone keeps only `percent` of their speed.
 pub data Stretch { name: Text, from: Position, to: Position, percent: Percent }
 
-// What every lineup faces: the route, how long each job on it takes, and whose speeds change.
+// What a lineup faces: the route, how long each job takes, whose speeds change, and any stations.
 pub data Course {
   length: Length,
   stretches: List<Stretch> = [],
@@ -45,7 +45,23 @@ pub data Course {
   fill: Time = 0,
   pour: Time = 0,
   changes: Changes = [],
+  stations: List<Position> = [],
 }
+
+// Whether these places cut a route into one leg for each person.
+pub fn are_stations(places: [Position], length: Length, crew_size: Int) -> Bool {
+  places.size + 1 == crew_size
+    and (places.all(at => 0 < at < length))
+    and every i in 1..places.size { places[i - 1] < places[i] }
+}
+
+pub fn Course.suits(self, crew_size: Int) -> Bool {
+  @stations.is_empty() or are_stations(@stations, @length, crew_size)
+}
+
+// The ends of the leg of whoever is at i in the lineup. Without stations, it's the whole route.
+pub fn Course.leg_start(self, i: Size) -> Position { @stations.get(i - 1) else 0 }
+pub fn Course.leg_end(self, i: Size) -> Position { @stations.get(i) else @length }
 
 // People in order from the source.
 pub type Lineup = List<Person>
@@ -55,7 +71,11 @@ pub data Plan {
   crew: Lineup,                // in the order that they were entered
   time: Time,                  // how long each lineup works
   lineups: List<Lineup> = [],  // the trainer's own ideas
-} where not crew.is_empty(), time > 0, course.changes.all(change => 0 < change.time < time)
+}
+  where not crew.is_empty(),
+    time > 0,
+    course.stations.is_empty(),
+    course.changes.all(change => 0 < change.time < time)
 
 // Whether a lineup has everyone in the crew exactly once, and nobody else.
 pub spec fn is_whole_crew(lineup: [Person], crew: [Person]) -> Bool {
@@ -87,9 +107,9 @@ pub fn Course.stride(self, speeds: Speeds, at: Position, direction: Direction) -
   speed * percent * 10
 }
 
-// The distance to the next place where the ground changes or the route ends.
-pub fn Course.distance_to_edge(self, at: Position, direction: Direction) -> Int {
-  var nearest: Int = if direction is :forward { @length - at } else { at }
+// The distance to the next place where the ground changes or the leg at i ends.
+pub fn Course.distance_to_edge(self, i: Size, at: Position, direction: Direction) -> Int {
+  var nearest: Int = if direction is :forward { @leg_end(i) - at } else { at - @leg_start(i) }
   for stretch in @stretches {
     for edge in [stretch.from, stretch.to] {
       distance = if direction is :forward { edge - at } else { at - edge }

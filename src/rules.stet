@@ -121,10 +121,19 @@ pub spec fn logs_pours(before: Chain, after: Chain) -> Bool {
     == if after.emptied == before.emptied { before.pours } else { before.pours + [after.now] }
 }
 
-// Time only counts as held up in a step that leaves someone up against a neighbor.
+// Time only counts as held up in a step that leaves someone up against a neighbor, or waiting
+// for one at a station.
 pub spec fn blames_only_neighbors(before: Chain, after: Chain) -> Bool {
   after.held_up == before.held_up
     or any i in 1..after.workers.size { after.workers[i - 1].at == after.workers[i].at }
+    or is_anyone_at_a_station(after)
+}
+
+pub spec fn is_anyone_at_a_station(chain: Chain) -> Bool {
+  any i in 1..chain.workers.size {
+    chain.course.stations.get(i - 1) is some(station)
+      and (chain.workers[i - 1].at == station or chain.workers[i].at == station)
+  }
 }
 
 // What the worker at i does in the next step. Whoever is in place starts a job, for its whole time.

@@ -25,10 +25,14 @@ spec fn Chain.has_walked(self, before: Chain, ticks: Int, first_carrier: Int, co
   }
 }
 
-// Whoever has been held up so far is still next to the neighbor who was in the way.
+// Whoever has been held up so far is still next to the neighbor who was in the way, or at
+// their station.
 spec fn Chain.has_blamed_neighbors(self, before: Chain, count: Int) -> Bool {
   @held_up == before.held_up or any i in 1..@workers.size {
-    @workers[i - 1].at == @workers[i].at and (i < count or @workers[i - 1].activity is :carrying)
+    (behind, ahead) = (@workers[i - 1], @workers[i])
+    station = @course.stations.get(i - 1)
+    (behind.activity is :carrying and (behind.at == ahead.at or station == behind.at))
+      or (i < count and (behind.at == ahead.at or station == ahead.at))
   }
 }
 
