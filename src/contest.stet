@@ -3,7 +3,7 @@ import cores
 import ./chain { Chain, run }
 import ./lineups { Candidate }
 import ./periods { Period }
-import ./plan { Course, Plan, Time, is_whole_crew }
+import ./plan { Course, Plan, Position, Time, is_whole_crew }
 import ./settling { Balance, Point }
 
 // How one lineup did. It leaves out the handovers, since hundreds of trials are kept at once.
@@ -50,11 +50,12 @@ spec fn Trial.wins_tie_with(self, other: Trial) -> Bool {
   if @has_settled() == other.has_settled() { @held_up < other.held_up } else { @has_settled() }
 }
 
-fn run_trial(plan: Plan, candidate: Candidate) -> Trial {
-  claim result.candidate == candidate and result.time == plan.time
-  claim result.describes(run(plan.course, candidate.lineup, plan.time))
+fn run_trial(course: Course, candidate: Candidate, time: Time) -> Trial {
+  require course.suits(candidate.lineup.size)
+  claim result.candidate == candidate and result.time == time
+  claim result.describes(run(course, candidate.lineup, time))
 
-  chain = run(plan.course, candidate.lineup, plan.time)
+  chain = run(course, candidate.lineup, time)
   Trial {
     candidate,
     time: chain.now,
@@ -66,8 +67,36 @@ fn run_trial(plan: Plan, candidate: Candidate) -> Trial {
   }
 }
 
-// A plan's trials, best first.
-pub type Contest { pub readonly plan: Plan, pub readonly trials: List<Trial> }
+// The best that a set of stations can do. Its course is the plan's, with those stations.
+pub data Stationed { course: Course, trial: Trial }
+
+// Whether it's the run, with these stations, of the first of `ranked` to deliver most with them.
+spec fn Stationed.is_best(self, plan: Plan, stations: [Position], ranked: [Trial]) -> Bool {
+  @course == (Course { ..plan.course, stations })
+    and @trial.describes(run(@course, @trial.candidate.lineup, plan.time))
+    and any best in 0..ranked.size {
+      ranked[best].candidate == @trial.candidate and every i, other in ranked {
+        emptied = run(@course, other.candidate.lineup, plan.time).emptied
+        emptied < @trial.delivered or (emptied == @trial.delivered and i >= best)
+      }
+    }
+}
+
+fn try_stations(plan: Plan, stations: [Position], ranked: [Trial]) -> Stationed {
+  claim result.is_best(plan, stations, ranked)
+
+  course = Course { ..plan.course, stations }
+  trials = cores.map(ranked, trial => run_trial(course, trial.candidate, plan.time))
+  best = trials.find_max_by(trial => trial.delivered) else panic("some lineup was tried")
+  Stationed { course, trial: trials[best] }
+}
+
+// A plan's trials, best first. Those with stations are only a comparison, and are kept apart.
+pub type Contest {
+  pub readonly plan: Plan,
+  pub readonly trials: List<Trial>,
+  pub readonly stationed: List<Stationed>,
+}
   claim @trials.size > 0
   claim every i in 1..@trials.size { @trials[i - 1].delivered >= @trials[i].delivered }
   claim every trial in @trials { trial.time == @plan.time }
@@ -85,6 +114,10 @@ pub type Contest { pub readonly plan: Plan, pub readonly trials: List<Trial> }
     trial.describes(run(@plan.course, trial.candidate.lineup, @plan.time))
   }
 
+  // Each set of stations has its best lineup, in the plan's order.
+  claim @stationed.size == @plan.stations.size
+    and every i in 0..@stationed.size { @stationed[i].is_best(@plan, @plan.stations[i], @trials) }
+
 // Trials of the same rank stay in the order of their candidates.
 pub fn Contest.new(plan: Plan, candidates: [Candidate]) -> Contest {
   require not candidates.is_empty()
@@ -93,8 +126,10 @@ pub fn Contest.new(plan: Plan, candidates: [Candidate]) -> Contest {
   claim every candidate in candidates { result.trials.any(trial => trial.candidate == candidate) }
   claim every trial in result.trials { trial.time == plan.time }
 
-  trials = cores.map(candidates, candidate => run_trial(plan, candidate))
-  Contest { plan, trials: trials.sorted_by(trial => trial.rank()) }
+  trials = cores.map(candidates, candidate => run_trial(plan.course, candidate, plan.time))
+  ranked = trials.sorted_by(trial => trial.rank())
+  stationed = plan.stations.map(stations => try_stations(plan, stations, ranked))
+  Contest { plan, trials: ranked, stationed }
 }
 
 pub fn Contest.recommended(self) -> read Trial {

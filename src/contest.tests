@@ -58,3 +58,16 @@ test "when nothing tells them apart, the first candidate stays first" {
   expect contest.trials.map(trial => trial.delivered) == [0, 0]
   expect contest.recommended().candidate.lineup == [fast, slow]
 }
+
+test "of lineups that deliver as many with stations, the one that ranks first without is taken" {
+  (slow, fast) = (walker(500, 2000), walker(1500, 2000))
+  course = Course { length: meters(30), handover: 1000 }
+  plan = Plan { course, crew: [fast, slow], time: 600_000, stations: [[meters(15)]] }
+  orders: List<Lineup> = [[fast, slow], [slow, fast]]
+  contest = Contest(plan, orders.map(lineup => Candidate { lineup, ideas: [] }))
+  stationed = contest.stationed[0]
+  expect orders.all(
+    order => run(stationed.course, order, plan.time).emptied == stationed.trial.delivered
+  )
+  expect stationed.trial.candidate.lineup == [slow, fast]
+}

@@ -3,6 +3,7 @@ import server/scenarios { CommandResult, read_file, run_command, write_file }
 import ./samples { compared, crowded }
 
 const stairs: [u8] = embed "../examples/stairs.txt"
+const tiring: [u8] = embed "../examples/tiring.txt"
 
 const solo = "route: 10 m\ntime: 1 min\nhandover: 1 s\nperson: Ana, loaded 1 m/s, empty 2 m/s\n"
 
@@ -259,8 +260,13 @@ test "two people can change at one time, but one can't change twice" with scenar
   expect_refused(lines, "plan:9: Ana already changes at 2 min")
 }
 
-test "the reports of plans with changes" with scenarios {
-  (name, command) = each(("three_changes", "plan --all"), ("alone", "plan"))
+test "the reports of plans with changes or stations" with scenarios {
+  (name, command) = each(
+    ("three_changes", "plan --all"),
+    ("alone", "plan"),
+    ("twins", "plan"),
+    ("stations_win", "plan --all"),
+  )
   with_plan(compared("{name}.plan"), () => {
     expect run_command(command) == CommandResult { stdout: compared("{name}.report") }
   })
@@ -273,5 +279,28 @@ test "a lineup that had settled before a late change hasn't in the table or its 
     expect report.count("too few to tell") == 3 and not report.contains("%  settled")
     svg = read_file("bucket-chain.svg") else panic("it was saved")
     expect svg.count(">too few to tell, held up") == 3
+  })
+}
+
+test "the report of the example with a change and stations" with scenarios {
+  with_plan(tiring, () => {
+    expect run_command("plan") == CommandResult { stdout: compared("tiring.report") }
+  })
+}
+
+test "a station at the route's end is a mistake" with scenarios {
+  expect_refused(
+    "stations: even\nstations: 8 m, 20 m",
+    "plan:8: each station has to be past the one before, after 0 m and before 20 m",
+  )
+}
+
+test "stations that deliver more only add their own sections to the report" with scenarios {
+  (command, plan) = (each("plan", "plan --all"), compared("stations_win.plan"))
+  with_plan(plan, () => {
+    report = run_command(command).stdout
+    expect report.contains("1 more than without stations")
+    write_file("plan", plan.replace("stations:", "#"))
+    expect run_command(command).stdout.cut_text("Saved").0 == report.cut_text("Stations at").0
   })
 }

@@ -68,14 +68,16 @@ pub type Lineup = List<Person>
 
 pub data Plan {
   course: Course,
-  crew: Lineup,                // in the order that they were entered
-  time: Time,                  // how long each lineup works
-  lineups: List<Lineup> = [],  // the trainer's own ideas
+  crew: Lineup,                         // in the order that they were entered
+  time: Time,                           // how long each lineup works
+  lineups: List<Lineup> = [],           // the trainer's own ideas
+  stations: List<List<Position>> = [],  // each set is compared with the chain
 }
   where not crew.is_empty(),
     time > 0,
     course.stations.is_empty(),
-    course.changes.all(change => 0 < change.time < time)
+    course.changes.all(change => 0 < change.time < time),
+    stations.all(places => are_stations(places, course.length, crew.size))
 
 // Whether a lineup has everyone in the crew exactly once, and nobody else.
 pub spec fn is_whole_crew(lineup: [Person], crew: [Person]) -> Bool {

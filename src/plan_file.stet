@@ -2,14 +2,14 @@
 import unicode
 import ./plan {
   Change, Changes, Course, Length, Lineup, Person, Plan, Position, Speed, Speeds, Stretch, Time,
-  is_whole_crew,
+  are_stations, is_whole_crew,
 }
-import ./quantity
+import ./quantity { nanometers_per_millimeter }
 
 // `line` is none if the mistake is something that the plan lacks.
 pub data Mistake { line: Int?, message: Text }
 
-type Word = route | time | handover | fill | pour | slow | person | lineup | change
+type Word = route | time | handover | fill | pour | slow | person | lineup | change | stations
 
 data Entry { line: Int, word: Word, value: Str }
 
@@ -36,7 +36,10 @@ pub fn parse(text: Str) -> Plan {
   crew = read_crew(entries)
   lineups = entries.filter(entry => entry.word is :lineup).map(entry => read_lineup(entry, crew))
   course.changes = read_changes(entries, crew, time)
-  Plan { course, crew, time, lineups }
+  stations = entries
+    .filter(entry => entry.word is :stations)
+    .map(entry => read_stations(entry, length, crew.size))
+  Plan { course, crew, time, lineups, stations }
 }
 
 fn read_entries(text: Str) -> List<Entry> {
@@ -209,5 +212,38 @@ fn read_change_time(entry: Entry, text: Str, end: Time) -> Time {
   if quantity.read_time(text) is some(time) and time % 1000 == 0 and 0 < time < end { return time }
   fail entry.mistake(
     "expected a time in whole seconds, after 0 s and before {quantity.time_text(end)}"
+  )
+}
+
+fn read_stations(entry: Entry, length: Length, crew_size: Int) -> List<Position> {
+  if crew_size == 1 { fail entry.mistake("a crew of one can't have stations") }
+  if entry.value == "even" { return even_stations(entry, length, crew_size) }
+
+  places = entry.parts().map(
+    part => quantity.read_position(part)
+      else fail entry.mistake("expected a line like stations: 5 m, 12 m, or stations: even")
+  )
+  if places.size != crew_size - 1 {
+    count = (crew_size - 1).with_noun("place", "places")
+    fail entry.mistake("expected {count}, one for each pair of neighbors")
+  }
+
+  if not are_stations(places, length, crew_size) {
+    end = quantity.distance_text(length)
+    fail entry.mistake("each station has to be past the one before, after 0 m and before {end}")
+  }
+
+  places
+}
+
+fn even_stations(entry: Entry, length: Length, crew_size: Int) -> List<Position> {
+  millimeters = length / nanometers_per_millimeter
+  if crew_size > millimeters {
+    fail entry.mistake("the route is too short to give everyone a leg")
+  }
+
+  List.filled_by(
+    crew_size - 1,
+    i => Position(millimeters * (i + 1) / crew_size * nanometers_per_millimeter),
   )
 }

@@ -14,6 +14,8 @@ const everything = """
   handover: 1.5 s
   fill: 3 s
   pour: 2 s
+  stations: 29.999 m
+  stations: even
 
   person: Ana, loaded 0.8 m/s, empty 1.4 m/s
   person: Zoë Lee, loaded 1m/s, empty 2m/s
@@ -36,8 +38,13 @@ test "every kind of line is read" {
     ],
   }
 
-  expect parse(everything)
-    == Plan { course, crew: [ana, zoe], time: 600_000, lineups: [[zoe, ana]] }
+  expect parse(everything) == Plan {
+    course,
+    crew: [ana, zoe],
+    time: 600_000,
+    lineups: [[zoe, ana]],
+    stations: [[29_999_000_000], [meters(15)]],
+  }
 }
 
 test "a plan that was saved on Windows reads the same" {
@@ -70,6 +77,8 @@ test "a wrong line is refused, with its number and the reason" {
     ("change: soon, Ana, loaded 1 m/s, empty 2 m/s", "expected a time"),
     ("change: 5 s, Ben, loaded 1 m/s, empty 2 m/s", "nobody is called Ben"),
     ("change: 5 s, Ana, loaded 1 m/s, empty 11 m/s", "expected a speed"),
+    ("stations: even", "a crew of one can't have stations"),
+    ("stations: 5 m", "a crew of one can't have stations"),
   )
   _ = parse(smallest + line) catch mistake {
     expect mistake.line == 5
@@ -98,4 +107,37 @@ test "a damaged plan is read or refused, and never panics" (position: u16, new_b
   index = Int(position) % bytes.size
   if new_byte is some(byte) { bytes[index] = byte } else { bytes.truncate(index) }
   _ = parse(bytes.utf8_lossy()) catch _ { return }
+}
+
+fn with_crew(size: Int, route: Str) -> Text {
+  people = List.filled_by(size - 1, i => "person: P{i}, loaded 1 m/s, empty 2 m/s\n")
+  smallest.replace("30 m", route) + people.join("")
+}
+
+test "stations are one for each pair, strictly rising and strictly inside the route" {
+  (places, reason) = each(
+    ("", "expected a line like stations:"),
+    ("5, 9", "expected a line like stations:"),
+    ("even, 9 m", "expected a line like stations:"),
+    ("5 m", "expected 2 places"),
+    ("5 m, 9 m, 12 m", "expected 2 places"),
+    ("9 m, 5 m", "past the one before"),
+    ("5 m, 5 m", "past the one before"),
+    ("0 m, 5 m", "after 0 m"),
+    ("5 m, 30 m", "before 30 m"),
+    ("5 m, 31 m", "before 30 m"),
+  )
+  _ = parse(with_crew(3, "30 m") + "stations: {places}") catch mistake {
+    expect mistake.line == 7 and mistake.message.contains(reason)
+    return
+  }
+
+  expect false
+}
+
+test "even stations are each rounded down to a millimeter, which has to leave everyone a leg" {
+  expect parse(with_crew(3, "20 m") + "stations: even").stations
+    == [[6_666_000_000, 13_333_000_000]]
+  expect parse(with_crew(1000, "1 m") + "stations: even").stations[0][0] == 1_000_000
+  expect parse(with_crew(1001, "1 m") + "stations: even") fails Mistake { line: 1005, .. }
 }

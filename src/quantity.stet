@@ -7,7 +7,7 @@ type Thousandths = Decimal(3)
 // The ninth decimal of a meter is a nanometer.
 pub type Decimals = Int where 1 <= it <= 9
 
-const nanometers_per_millimeter = nanometers_per_meter / 1000
+pub const nanometers_per_millimeter = nanometers_per_meter / 1000
 
 // Reads a number such as "1.25 m" as 1250.
 fn thousandths(text: Str, unit: Str) -> Int? {

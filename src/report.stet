@@ -1,6 +1,6 @@
 // Words the results of a contest.
 import unicode
-import ./contest { Contest, Trial }
+import ./contest { Contest, Stationed, Trial }
 import ./lineups
 import ./periods { Period }
 import ./plan { Person }
@@ -21,6 +21,7 @@ pub fn text(contest: Contest, lists_all: Bool) -> Text {
     sections.push(handover_points(best.points, lineup))
   }
 
+  sections.append(contest.stationed.map(stationed => stations_text(stationed, best)))
   sections.join("\n")
 }
 
@@ -60,10 +61,13 @@ fn comparison(trials: [Trial]) -> Text {
   unicode.format_table(rows, [:left, :right, :right])
 }
 
+fn counts(trial: Trial) -> Text {
+  "{trial.filled} filled = {trial.delivered} emptied + {trial.carried} being carried"
+}
+
 fn recommendation(contest: Contest) -> Text {
   best = contest.recommended()
-  var lines = "Recommended: {names(best)}\n"
-  lines.add("{best.filled} filled = {best.delivered} emptied + {best.carried} being carried\n")
+  var lines = "Recommended: {names(best)}\n{counts(best)}\n"
   ties = contest.trials[1..].count(trial => trial.delivered == best.delivered)
   if best.delivered == 0 {
     lines.add("No lineup delivered a bucket, so this says little. Try a longer time.\n")
@@ -105,4 +109,21 @@ fn point_text(point: Point) -> Text {
       "still moving between {from} and {to}"
     }
   }
+}
+
+fn stations_text(stationed: Stationed, recommended: Trial) -> Text {
+  Stationed { course, trial } = stationed
+  var lines = "Stations at {course.stations.map(at => distance_text(at)).join(", ")}\n"
+  lines.add("Best with these: {names(trial)}\n{counts(trial)}\n")
+  gain = difference(trial.delivered - recommended.delivered)
+  lines.add("Held up {held_up(trial)}. Delivered {gain} without stations.\n")
+  if not course.changes.is_empty() {
+    for period in trial.periods(course) { lines.add(deliveries(period)) }
+  }
+
+  lines
+}
+
+fn difference(gain: Int) -> Text {
+  if gain > 0 { "{gain} more than" } else if gain < 0 { "{-gain} fewer than" } else { "as many as" }
 }
