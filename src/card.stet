@@ -1,11 +1,10 @@
 // Draws a lane's frame, with the lineup and its results for the whole run.
 import markup
-import ./contest { Trial }
+import ./contest { Stationed, Trial }
 import ./layout { margin, text_left, text_right, text_width, width }
-import ./quantity { time_text }
+import ./quantity { distance_text, time_text }
 import ./report
 
-const badge = "Recommended:"
 const heading_size = 15
 const note_size = 12
 const first_baseline = 24
@@ -18,44 +17,73 @@ const note_drop = 17
 const corner_lines = 2
 const corner_gap = 16
 
+// A heading begins with its badge.
+table Kind    | badge: Str      | badge_color: Str | border: Str {
+  recommended | "Recommended:"  | "#15803d"        | "#16a34a"
+  other       | ""              | ""               | "#d5dde6"
+  stationed   | "With stations" | "#1d4ed8"        | "#60a5fa"
+}
+
 pub type Card {
-  is_recommended: Bool,
+  kind: Kind,
   heading: List<Text>,  // its lines
-  ideas: Text,
+  note: Text,
   delivered: Text,
   balance: Text,
 }
 
 pub fn Card.new(trial: Trial, is_recommended: Bool) -> Card {
-  delivered = "{trial.delivered} delivered in {time_text(trial.time)}"
   balance = "{report.balance(trial)}, held up {report.held_up(trial)}"
-  corner = max(text_width(delivered, heading_size), text_width(balance, note_size)) + corner_gap
-
-  lineup = trial.candidate.lineup
-  var pieces: List<Text> = if is_recommended { [badge] } else { [] }
-  for i, person in lineup {
-    pieces.push(if i + 1 < lineup.size { "{person.name}," } else { person.name })
-  }
-
-  Card {
-    is_recommended,
-    heading: wrap(pieces, corner),
-    ideas: report.ideas(trial),
-    delivered,
+  Card.of(
+    if is_recommended { :recommended } else { :other },
+    [],
+    trial,
+    report.ideas(trial),
     balance,
-  }
+  )
 }
 
-// No piece is split. One that's too wide to go beside the corner goes below it, even if that leaves
-// a line empty.
-fn wrap(pieces: [Text], corner: Int) -> List<Text> {
-  var lines: List<List<Text>> = [[]]
-  for piece in pieces {
-    while not has_room(lines[lines.size - 1], lines.size <= corner_lines, piece, corner) {
-      lines.push([])
-    }
+pub fn Card.with_stations(stationed: Stationed) -> Card {
+  Stationed { course, trial } = stationed
+  places = ["at"] + listed(course.stations.map(at => distance_text(at)), ":")
+  Card.of(
+    :stationed,
+    places,
+    trial,
+    "the best lineup for these stations",
+    "held up {report.held_up(trial)}",
+  )
+}
 
-    lines[lines.size - 1].push(piece)
+// The items with a comma after each, and `end` after the last.
+fn listed(items: [Text], end: Str) -> List<Text> {
+  List.filled_by(items.size, i => items[i] + if i + 1 < items.size { "," } else { end })
+}
+
+// `lead` follows the badge. If there is one, the lineup starts on a new line.
+fn Card.of(kind: Kind, lead: [Text], trial: Trial, note: Text, balance: Text) -> Card {
+  delivered = "{trial.delivered} delivered in {time_text(trial.time)}"
+  corner = max(text_width(delivered, heading_size), text_width(balance, note_size)) + corner_gap
+
+  badge: List<Text> = if kind is :other { [] } else { [kind.badge] }
+  names = listed(trial.candidate.lineup.map(person => person.name), "")
+  parts: List<List<Text>> = if lead.is_empty() { [badge + names] } else { [badge + lead, names] }
+  Card { kind, heading: wrap(parts, corner), note, delivered, balance }
+}
+
+// Each part starts a line, and no piece is split. One that's too wide to go beside the corner goes
+// below it, even if that leaves a line empty.
+fn wrap(parts: [List<Text>], corner: Int) -> List<Text> {
+  var lines = List<List<Text>>()
+  for pieces in parts {
+    lines.push([])
+    for piece in pieces {
+      while not has_room(lines[lines.size - 1], lines.size <= corner_lines, piece, corner) {
+        lines.push([])
+      }
+
+      lines[lines.size - 1].push(piece)
+    }
   }
 
   lines.map(line => line.join(" "))
@@ -76,8 +104,9 @@ pub fn Card.draw(self, height: Int) -> Html {
   var lines = List<Html>()
   for i, line in @heading {
     if line.is_empty() { continue }
-    content: Html = if i == 0 and @is_recommended {
-      "<tspan fill=\"#15803d\">{badge} </tspan>{line.trim_prefix(badge).trim_start()}"
+    content: Html = if i == 0 and @kind is not :other {
+      badge = @kind.badge
+      "<tspan fill=\"{@kind.badge_color}\">{badge} </tspan>{line.trim_prefix(badge).trim_start()}"
     } else {
       "{line}"
     }
@@ -87,11 +116,10 @@ pub fn Card.draw(self, height: Int) -> Html {
       """)
   }
 
-  border = if @is_recommended { "#16a34a" } else { "#d5dde6" }
   """
-    <rect x="{margin}" width="{width - 2 * margin}" height="{height}" rx="10" fill="#fff" stroke="{border}" stroke-width="1.5"/>
+    <rect x="{margin}" width="{width - 2 * margin}" height="{height}" rx="10" fill="#fff" stroke="{@kind.border}" stroke-width="1.5"/>
     {lines}
-    <text x="{text_left}" y="{@last_baseline()}" font-size="{note_size}" fill="#64748b">{@ideas}</text>
+    <text x="{text_left}" y="{@last_baseline()}" font-size="{note_size}" fill="#64748b">{@note}</text>
     <text x="{text_right}" y="{first_baseline}" text-anchor="end" font-size="{heading_size}" font-weight="700">{@delivered}</text>
     <text x="{text_right}" y="{first_baseline + note_drop}" text-anchor="end" font-size="{note_size}" fill="#64748b">{@balance}</text>
     """

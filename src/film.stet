@@ -49,7 +49,18 @@ pub fn record(course: Course, lineup: [Person], end: Time) -> Film {
 
 fn figure_places(chain: Chain) -> List<F64> {
   gap = figure_width * layout.figure_scale(chain.workers.size)
-  spread(chain.workers.map(worker => layout.x_of(chain.course, worker.at)), gap)
+  spread(List.filled_by(chain.workers.size, i => place_in_leg(chain, i, gap)), gap)
+}
+
+// Someone who waits at a station stands on their own side of its post, where they'll hand over.
+fn place_in_leg(chain: Chain, i: Size, gap: F64) -> F64 {
+  course = chain.course
+  x = layout.x_of(course, chain.workers[i].at)
+  if course.stations.is_empty() { return x }
+  (start, end) = (layout.x_of(course, course.leg_start(i)), layout.x_of(course, course.leg_end(i)))
+  if end - start <= gap { return (start + end) / 2.0 }
+  behind = if i > 0 { max(x, start + gap / 2.0) } else { x }
+  if i < course.stations.size { min(behind, end - gap / 2.0) } else { behind }
 }
 
 // People who meet are at one point of the route, so their figures are moved `gap` apart, to stand

@@ -62,3 +62,13 @@ test "a figure's legs only move while it walks" {
   expect film.actors[0].is_walking.keys
     == [(0, 0), (2000, 1), (12_000, 0), (15_000, 1), (20_000, 0)]
 }
+
+// The post is at 500.
+test "a figure keeps to its side of a post, and stands still there while it waits" {
+  course = Course { length: meters(10), stations: [meters(5)], fill: 2000, handover: 1000 }
+  film = record(course, [walker(1000, 2000), walker(500, 1000)], 60_000)
+  for time in 0..=60_000 by 100 {
+    expect film.actors[0].x.at(time) <= 487.06 and film.actors[1].x.at(time) >= 512.94
+    if time <= 8000 { expect film.actors[1].x.at(time) <= 513.06 }
+  }
+}

@@ -1,11 +1,12 @@
 // Checks that a class can read the picture, within the limits that README.md gives.
 import unicode
 import ./animation { Playback }
-import ./contest { Contest }
+import ./contest { Contest, Trial }
 import ./lineups
 import ./picture
-import ./plan { Course, Percent, Person, Plan, Speed, Stretch }
+import ./plan { Course, Percent, Person, Plan, Position, Speed, Stretch }
 import ./plan_file
+import ./quantity { distance_text }
 import ./samples { crowded, meters }
 import ./viewer { Area, Label, Panel, View }
 
@@ -15,6 +16,11 @@ data Drawn { contest: Contest, view: View }
 fn draw(plan: Plan, speed: Int = 6) -> Drawn {
   contest = Contest(plan, lineups.candidates(plan))
   Drawn { view: viewer.view(picture.svg(contest, Playback { shown: plan.time, speed })), contest }
+}
+
+// One for each lane.
+fn Drawn.trials(self) -> List<Trial> {
+  @contest.highlights() + @contest.stationed.map(each => each.trial)
 }
 
 fn draw_crowded(name: Str) -> Drawn { draw(plan_file.parse(crowded("{name}.plan"))) }
@@ -48,7 +54,10 @@ type Crew = List<(Spelling, Speed, Speed)> where 1 <= it.size <= 14
 type Stretches = List<(Spelling, Spot, Spot, Percent)> where it.size <= 12
 type Meters = Int where 1 <= it <= 10_000
 
-data Sketch { crew: Crew, stretches: Stretches, route: Meters }
+// The legs between stations, in 500ths of the route. The last person has what's left.
+type Leg = Int where 1 <= it <= 38
+
+data Sketch { crew: Crew, stretches: Stretches, route: Meters, legs: [Leg; 13]? = none }
 
 fn Sketch.plan(self) -> Plan {
   length = meters(@route)
@@ -62,7 +71,12 @@ fn Sketch.plan(self) -> Plan {
     stretches.push(Stretch { name: spelling.name_for(i), from, to, percent })
   }
 
-  Plan { course: Course { length, stretches, handover: 200 }, crew, time: 5000 }
+  var stations = List<List<Position>>()
+  if @legs is some(legs) and crew.size > 1 {
+    stations.push(List.filled_by(crew.size - 1, i => Position(length / 500 * legs[..i + 1].sum())))
+  }
+
+  Plan { course: Course { length, stretches, handover: 200 }, crew, time: 5000, stations }
 }
 
 fn is_stretch(label: Label) -> Bool { label.color == "#92400e" }
@@ -125,7 +139,7 @@ fn line_to_figure(label: Label) -> Label {
 // Each label is clear, and is right above its own figure with no other label in between. It's the
 // person's name, or else the key has it next to that name.
 fn Drawn.expect_clear_names(self) {
-  for i, trial in @contest.highlights() {
+  for i, trial in @trials() {
     lane = @view.lanes[i]
     expect lane.faults(is_on_figure) == []
     labels = lane.labels.filter(is_on_figure)
@@ -165,16 +179,41 @@ test "a long lineup's heading is the report's recommendation" {
 }
 
 fn Drawn.expect_whole_headings(self) {
-  for i, trial in @contest.highlights() {
+  var leads: List<Text> = @contest.highlights().map(_ => "")
+  leads[0] = "Recommended: "
+  for stations in @contest.plan.stations {
+    leads.push("With stations at {stations.map(at => distance_text(at)).join(", ")}: ")
+  }
+
+  expect @view.lanes.size == leads.size
+  for i, trial in @trials() {
     lane = @view.lanes[i]
     names = trial.candidate.lineup.map(person => person.name).join(", ")
-    expect heading(lane) == if i == 0 { "Recommended: {names}" } else { names }
+    expect heading(lane) == leads[i] + names
     expect lane.faults(is_heading) == []
   }
 }
 
 test "every heading gives everyone, in order, clear of the results" (sketch: Sketch) {
   draw(sketch.plan()).expect_whole_headings()
+}
+
+fn Drawn.expect_posts(self) {
+  plan = @contest.plan
+  wanted = @contest.highlights().map(_ => List<Position>()) + plan.stations
+  for i, lane in @view.lanes {
+    posts = lane.shapes.filter(shape => shape.0 == "post").map(shape => shape.1)
+    expect posts.size == wanted[i].size
+    for j, post in posts {
+      expect (post.left - 120.0 - 760.0 * F64(wanted[i][j]) / F64(plan.course.length)).abs()
+        <= 0.051
+      expect lane.labels.filter(is_on_figure).all(label => label.area.bottom <= post.top - 5.0)
+    }
+  }
+}
+
+test "each station has a post in its own lane, below the figures' labels" (sketch: Sketch) {
+  draw(sketch.plan()).expect_posts()
 }
 
 fn Drawn.expect_all_text_clear(self) {
@@ -199,7 +238,7 @@ test "14 people and 12 stretches can be read, with names of up to 50 columns" {
   var crew = List<(Spelling, Speed, Speed)>(), stretches = List<(Spelling, Spot, Spot, Percent)>()
   for i in 0..14 { crew.push((spelling, 9999 - 510 * i, 3333 + 410 * i)) }
   for i in 0..12 { stretches.push((spelling, i * 39 / 11, i * 39 / 11, 100)) }
-  drawn = draw(Sketch { crew, stretches, route: 2 }.plan())
+  drawn = draw(Sketch { crew, stretches, route: 2, legs: [1; 13] }.plan())
   drawn.expect_clear_stretches()
   drawn.expect_clear_names()
   drawn.expect_whole_headings()

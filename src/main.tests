@@ -1,6 +1,7 @@
 // These tests run the real main on a simulated machine.
 import server/scenarios { CommandResult, read_file, run_command, write_file }
 import ./samples { compared, crowded }
+import ./viewer
 
 const stairs: [u8] = embed "../examples/stairs.txt"
 const tiring: [u8] = embed "../examples/tiring.txt"
@@ -302,5 +303,23 @@ test "stations that deliver more only add their own sections to the report" with
     expect report.contains("1 more than without stations")
     write_file("plan", plan.replace("stations:", "#"))
     expect run_command(command).stdout.cut_text("Saved").0 == report.cut_text("Stations at").0
+  })
+}
+
+test "each stations line has a lane after the others, with the report's results" with scenarios {
+  with_plan(tiring, () => {
+    expect run_command("plan").exit_code == 0
+    svg = read_file("bucket-chain.svg") else panic("it was saved")
+    lanes = viewer.view(svg).lanes.map(lane => lane.labels[..5].map(label => label.text))
+    expect lanes.size == 5 and lanes[0][3] == "settled by 23:49, held up 0%"
+    note = "the best lineup for these stations"
+    expect lanes[3] == [
+      "With stations at 7.5 m, 15 m, 22.5 m:",
+      "Dev, Ana, Cleo, Ben",
+      note,
+      "92 delivered in 40 min",
+      "held up 27%",
+    ]
+    expect svg.contains(">113 delivered in 40 min<") and svg.contains(">held up 16%<")
   })
 }

@@ -1,4 +1,5 @@
-// Draws a contest as an SVG, with a lane for the recommended lineup and for each one with a name.
+// Draws a contest as an SVG, with a lane for the recommended lineup, for each one with a name
+// and for each set of stations.
 import markup
 import unicode/wrapping
 import ./animation { Playback }
@@ -9,7 +10,7 @@ import ./figure
 import ./film { Film }
 import ./labels { Flag }
 import ./layout { chart_height, chart_top, margin, pixels, text_width, width, x_of }
-import ./plan { Person, Plan }
+import ./plan { Course, Lineup, Person, Plan }
 import ./quantity { speeds_text, time_text }
 import ./report
 import ./scenery
@@ -23,12 +24,29 @@ const most_legend_columns = 3
 const legend_row_height = 20
 const lane_gap = 14
 
+data Lane { course: Course, lineup: Lineup, card: Card }
+
+fn choose_lanes(contest: Contest) -> List<Lane> {
+  var lanes = List<Lane>()
+  for i, trial in contest.highlights() {
+    card = Card(trial, is_recommended: i == 0)
+    lanes.push(Lane { course: contest.plan.course, lineup: trial.candidate.lineup, card })
+  }
+
+  for stationed in contest.stationed {
+    card = Card.with_stations(stationed)
+    lanes.push(Lane { course: stationed.course, lineup: stationed.trial.candidate.lineup, card })
+  }
+
+  lanes
+}
+
 pub fn svg(contest: Contest, playback: Playback) -> Text {
   require playback.shown <= contest.plan.time
 
   plan = contest.plan
-  trials = contest.highlights()
-  runs = trials.map(trial => film.record(plan.course, trial.candidate.lineup, playback.shown))
+  chosen = choose_lanes(contest)
+  runs = chosen.map(lane => film.record(lane.course, lane.lineup, playback.shown))
   most_emptied = runs.map(run => run.emptied.last()).max() else panic("one lineup is recommended")
   signs = stretches.signs(plan.course)
   names = labels.choose(plan.crew)
@@ -41,7 +59,7 @@ pub fn svg(contest: Contest, playback: Playback) -> Text {
   for i, run in runs {
     flags = labels.flags(run.actors.map(actor => names[actor.person]))
     headroom = max(figure.headroom(flags), scenery.tap_height)
-    card = Card(trials[i], is_recommended: i == 0)
+    Lane { course, card, .. } = chosen[i]
     tally_baseline = card.last_baseline() + 18
     ground = tally_baseline + 8 + stretches.height(signs) + headroom
     height = ground + layout.lane_bottom
@@ -51,7 +69,7 @@ pub fn svg(contest: Contest, playback: Playback) -> Text {
       {tally.counts(run, tally_baseline, playback)}
       <g transform="translate(0 {ground})">
       {tally.tank(run, max(most_emptied, 1), playback)}
-      {scenery.draw(plan.course, signs, headroom, playback.shown)}
+      {scenery.draw(course, signs, headroom, playback.shown)}
       {scene(plan, run, flags, playback)}
       </g>
       </g>

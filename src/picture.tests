@@ -2,8 +2,8 @@
 // compares them with the run that the report is made from.
 import ./chain
 import ./lineups
-import ./plan { Course, Lineup, Person, Stretch, Time }
-import ./samples { meters, walker }
+import ./plan { Course, Lineup, Person, Position, Stretch, Time }
+import ./samples { change, meters, walker }
 
 // A handover as a viewer reads it, in shares of the route and of the time that's shown.
 data Spot { color: Text, across: F64, when: F64 }
@@ -65,8 +65,8 @@ fn dots(lane: Str) -> List<Spot> {
 }
 
 // The handovers of the whole run that fall in the time shown, pair by pair.
-fn true_spots(plan: Plan, lineup: Lineup, shown: Time) -> List<Spot> {
-  chain.run(plan.course, lineup, plan.time).handovers
+fn true_spots(plan: Plan, course: Course, lineup: Lineup, shown: Time) -> List<Spot> {
+  chain.run(course, lineup, plan.time).handovers
     .filter(handover => handover.time <= shown)
     .sorted_by(handover => handover.giver)
     .map(handover => Spot {
@@ -89,11 +89,13 @@ fn expect_same(drawn: [Spot], expected: [Spot]) {
 fn expect_true_picture(plan: Plan, playback: Playback) -> Int {
   contest = Contest(plan, lineups.candidates(plan))
   lanes = after_each(svg(contest, playback), `<g class="lane"`).map(lane => "{lane}")
-  expect lanes.size == contest.highlights().size
+  runs = contest.highlights().map(trial => (plan.course, trial))
+    + contest.stationed.map(each => (each.course, each.trial))
+  expect lanes.size == runs.size
 
   var checked = 0
-  for i, trial in contest.highlights() {
-    expected = true_spots(plan, trial.candidate.lineup, playback.shown)
+  for i, (course, trial) in runs {
+    expected = true_spots(plan, course, trial.candidate.lineup, playback.shown)
     expect_same(marks(lanes[i], playback), expected)
     expect_same(dots(lanes[i]), expected)
     checked += expected.size
@@ -108,6 +110,19 @@ test "each handover has a mark and a dot, at its place and time, in the giver's 
   crew = [walker(1100, 1600), walker(500, 1300), walker(1600, 1900)]
   playback = Playback { shown: each(600_000, 120_000), speed: each(1, 6, 10_000) }
   expect expect_true_picture(Plan { course, crew, time: 600_000 }, playback) > 30
+}
+
+test "so has each in a run with changes or stations" {
+  crew = [walker(1100, 1600), walker(500, 1300), walker(1600, 1900)]
+  course = Course {
+    length: meters(30),
+    handover: 1000,
+    changes: [change(100_000, crew[2], 400, 900)],
+  }
+
+  stations: List<List<Position>> = [[meters(10), meters(20)], [meters(1), meters(29)]]
+  playback = Playback { shown: each(600_000, 120_000), speed: 6 }
+  expect expect_true_picture(Plan { course, crew, time: 600_000, stations }, playback) > 30
 }
 
 type Walk = Int where 300 <= it <= 3000

@@ -11,20 +11,33 @@ pub const tap_height = 56
 const meter_steps: List<Int> = [1, 2, 5, 10, 20, 50, 100, 200, 500, 1000]
 const second_steps: List<Int> = [1, 5, 15, 30, 60, 120, 300, 600, 900, 1800, 3600, 7200, 21_600]
 
-// The route with its tap and its slow stretches, and below it an empty chart that covers `shown`.
+// The route with its tap, slow stretches and stations, and below it an empty chart that covers
+// `shown`.
 pub fn draw(course: Course, signs: [Sign], headroom: Int, shown: Time) -> Html {
   """
     <rect x="{route_left}" y="{chart_top}" width="{route_width}" height="{chart_height}" fill="#f8fafc"/>
     {stretches.draw(course, signs, headroom)}
     {distance_axis(course)}
     {time_axis(shown)}
-    <path d="M60 0H960" stroke="#94a3b8" stroke-width="2"/>
+    <path d="M60 0H960" stroke="#94a3b8" stroke-width="2"/>{posts(course)}
     <g transform="translate({route_left} 0)">
       <path d="M-44 0V-38q0 -8 8 -8h10q7 0 7 7v5" fill="none" stroke="#64748b" stroke-width="6"/>
       <path d="M-32 -48v-6m-5 0h10" stroke="#64748b" stroke-width="3" stroke-linecap="round"/>
       <path d="M-19 -31V-2" stroke="#38bdf8" stroke-width="3" stroke-dasharray="5 3"/>
     </g>
     """
+}
+
+// They're lower than any figure's label.
+fn posts(course: Course) -> List<Html> {
+  course.stations.map(at => {
+    x = pixels(x_of(course, at))
+    post: Html = """
+      <path class="post" d="M{x} 0V-40" stroke="#1d4ed8" stroke-width="3"/>
+      <circle cx="{x}" cy="-41" r="3.5" fill="#1d4ed8"/>
+      """
+    post
+  })
 }
 
 fn distance_axis(course: Course) -> List<Html> {
