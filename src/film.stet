@@ -47,9 +47,12 @@ pub fn record(course: Course, lineup: [Person], end: Time) -> Film {
   film
 }
 
+// People who meet are at one point of the route, so their figures are moved apart, to stand on
+// either side of it. A crowd at either end has to stay clear of the tap and the tank.
 fn figure_places(chain: Chain) -> List<F64> {
   gap = figure_width * layout.figure_scale(chain.workers.size)
-  spread(List.filled_by(chain.workers.size, i => place_in_leg(chain, i, gap)), gap)
+  places = List.filled_by(chain.workers.size, i => place_in_leg(chain, i, gap))
+  layout.spread(places, gap, route_left, route_left + route_width)
 }
 
 // Someone who waits at a station stands on their own side of its post, where they'll hand over.
@@ -61,20 +64,4 @@ fn place_in_leg(chain: Chain, i: Size, gap: F64) -> F64 {
   if end - start <= gap { return (start + end) / 2.0 }
   behind = if i > 0 { max(x, start + gap / 2.0) } else { x }
   if i < course.stations.size { min(behind, end - gap / 2.0) } else { behind }
-}
-
-// People who meet are at one point of the route, so their figures are moved `gap` apart, to stand
-// on either side of it. Each place is the average of pushing the crowd right and pushing it left.
-fn spread(places: [F64], gap: F64) -> List<F64> {
-  count = places.size
-  var right = copy places, left = copy places
-  for i in 1..count { right[i] = max(right[i], right[i - 1] + gap) }
-  for i in reverse 1..count { left[i - 1] = min(left[i - 1], left[i] - gap) }
-
-  // A crowd at either end has to stay clear of the tap and the tank.
-  List.filled_by(count, i => {
-    lowest = route_left + gap * F64(i)
-    highest = route_left + route_width - gap * F64(count - 1 - i)
-    ((left[i] + right[i]) / 2.0).clamp(lowest, highest)
-  })
 }

@@ -1,9 +1,6 @@
 import ./plan { Stretch }
 import ./samples { meters, walker }
 
-expect spread([200.0, 400.0, 400.0, 700.0], 20.0) == [200.0, 390.0, 410.0, 700.0]
-expect spread([120.0, 120.0, 880.0, 880.0], 20.0) == [120.0, 140.0, 860.0, 880.0]
-
 // These two play a track as a browser does.
 fn Steps.at(self, time: Time) -> Int {
   key = @keys.last_where(each => each.0 <= time) else panic("a track starts at 0")

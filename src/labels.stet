@@ -37,6 +37,11 @@ pub fn choose(crew: [Person]) -> Map<Person, Text> {
   labels
 }
 
+// A person's whole name, after their tag if they have one.
+pub fn in_key(person: Person, label: Str) -> Text {
+  if label == person.name { label } else { "{label} {person.name}" }
+}
+
 // A label on a pole that rises from its figure's head. `left` and `right` are measured from the
 // pole, and rows are counted upward.
 pub data Flag { text: Text, left: Int, right: Int, row: Int = 0 }

@@ -2,12 +2,13 @@
 import unicode
 import ./animation { Playback }
 import ./contest { Contest, Trial }
+import ./layout
 import ./lineups
 import ./picture
 import ./plan { Course, Percent, Person, Plan, Position, Speed, Stretch }
 import ./plan_file
-import ./quantity { distance_text }
-import ./samples { crowded, meters }
+import ./quantity { clock_text, distance_text, speeds_text }
+import ./samples { change, compared, crowded, meters }
 import ./viewer { Area, Label, Panel, View }
 
 // A picture, and the contest that it should show.
@@ -57,7 +58,18 @@ type Meters = Int where 1 <= it <= 10_000
 // The legs between stations, in 500ths of the route. The last person has what's left.
 type Leg = Int where 1 <= it <= 38
 
-data Sketch { crew: Crew, stretches: Stretches, route: Meters, legs: [Leg; 13]? = none }
+// Who changes, after how many quarters of a second, and to what. There are few times, so that
+// changes often share one.
+type Quarter = Int where 1 <= it < 20
+type Tiring = List<(u8, Quarter, Speed, Speed)> where it.size <= 6
+
+data Sketch {
+  crew: Crew,
+  stretches: Stretches,
+  route: Meters,
+  legs: [Leg; 13]? = none,
+  tiring: Tiring = [],
+}
 
 fn Sketch.plan(self) -> Plan {
   length = meters(@route)
@@ -76,7 +88,11 @@ fn Sketch.plan(self) -> Plan {
     stations.push(List.filled_by(crew.size - 1, i => Position(length / 500 * legs[..i + 1].sum())))
   }
 
-  Plan { course: Course { length, stretches, handover: 200 }, crew, time: 5000, stations }
+  changes = @tiring.sorted_by(each => each.1).map(((who, quarters, loaded, empty)) => {
+    change(250 * quarters, crew[Int(who) % crew.size], loaded, empty)
+  })
+
+  Plan { course: Course { length, stretches, handover: 200, changes }, crew, time: 5000, stations }
 }
 
 fn is_stretch(label: Label) -> Bool { label.color == "#92400e" }
@@ -216,6 +232,64 @@ test "each station has a post in its own lane, below the figures' labels" (sketc
   draw(sketch.plan()).expect_posts()
 }
 
+fn is_change(label: Label) -> Bool { label.text.starts_with("change ") }
+
+// The key has every change. Each that's shown has a line across every chart, at its time, and a
+// label beside the chart, in the same order.
+fn Drawn.expect_changes(self, shown: Int) {
+  plan = @contest.plan
+  key = @view.header.labels.map(label => label.text).join(" ")
+  for i, each in plan.course.changes {
+    (_, some(rest)) = key.cut_text("Change {i + 1} at {clock_text(each.time)}: ")
+      else panic("the key lacks change {i + 1}")
+    who = if rest.starts_with("#") { rest.cut(' ').1 } else { rest }
+    expect who?.starts_with("{each.person.name} changes to {speeds_text(each.speeds)}") == true
+  }
+
+  wanted = plan.course.changes.filter(each => each.time <= shown)
+  for lane in @view.lanes {
+    lines = lane.shapes.filter(shape => shape.0 == "change").map(shape => shape.1)
+    labels = lane.labels.filter(is_change)
+    expect lines.size == wanted.size and labels.size == wanted.size
+    zero = lane.labels.first_where(label => label.text == "0:00") else panic("time starts there")
+
+    // A time's baseline is 4 pixels below its line.
+    chart_top = zero.area.top + zero.size - 4.0
+    for i, line in lines {
+      expect (line.left, line.right) == (120.0, 880.0)
+      expect (line.top - chart_top - 130.0 * F64(wanted[i].time) / F64(shown)).abs() <= 0.051
+      expect labels[i].text == "change {i + 1}" and labels[i].area.left > line.right
+      expect labels[i].color == layout.color(plan.crew, wanted[i].person)
+      if i > 0 { expect labels[i - 1].area.top < labels[i].area.top }
+      if lines.size == 1 { expect labels[i].area.top < line.top < labels[i].area.bottom }
+    }
+  }
+}
+
+test "each change is in the key, and is a labeled line across every chart" (sketch: Sketch) {
+  draw(sketch.plan()).expect_changes(5000)
+}
+
+test "a change has no line if --show ends before it" {
+  plan = plan_file.parse(compared("three_changes.plan"))
+  contest = Contest(plan, lineups.candidates(plan))
+  (minutes, count) = each((4, 0), (5, 2), (19, 2), (20, 3))
+  view = viewer.view(picture.svg(contest, Playback { shown: minutes * 60_000, speed: 6 }))
+  expect view.lanes[0].labels.count(is_change) == count
+  Drawn { contest, view }.expect_changes(minutes * 60_000)
+}
+
+test "six changes are clear at either end of the longest axes, and more stay in their lane" {
+  (count, first) = (each(6, 120), each(1000, 43_000_000, 86_280_000))
+  ana = Person { name: "W".repeat(50), loaded: 19, empty: 19 }
+  changes = List.filled_by(count, i => change(first + 1000 * i, ana, 101, 101))
+  plan = Plan { course: Course { length: meters(10_000), changes }, crew: [ana], time: 86_400_000 }
+  drawn = draw(plan)
+  drawn.expect_changes(plan.time)
+  if count == 6 { drawn.expect_all_text_clear() }
+  expect not drawn.view.lanes[0].faults(is_change).any(fault => fault.ends_with("runs out"))
+}
+
 fn Drawn.expect_all_text_clear(self) {
   panels = [@view.header] + @view.lanes
   expect panels.flat_map(panel => panel.faults(_ => true)) == []
@@ -233,12 +307,14 @@ test "no text prints over other text, or runs out of its lane or the picture" (s
   draw(sketch.plan()).expect_all_text_clear()
 }
 
-test "14 people and 12 stretches can be read, with names of up to 50 columns" {
+test "14 people, 12 stretches and 6 changes can be read, with names of up to 50 columns" {
   spelling = Spelling.any_length(each(Alphabet.all), each(1, 4, 9, 13, 30, 50))
   var crew = List<(Spelling, Speed, Speed)>(), stretches = List<(Spelling, Spot, Spot, Percent)>()
   for i in 0..14 { crew.push((spelling, 9999 - 510 * i, 3333 + 410 * i)) }
   for i in 0..12 { stretches.push((spelling, i * 39 / 11, i * 39 / 11, 100)) }
-  drawn = draw(Sketch { crew, stretches, route: 2, legs: [1; 13] }.plan())
+  tiring = List.filled_by(6, i => (u8(13 - i), Quarter(19), Speed(9999), Speed(9999)))
+  drawn = draw(Sketch { crew, stretches, route: 2, legs: [1; 13], tiring }.plan())
+  drawn.expect_changes(5000)
   drawn.expect_clear_stretches()
   drawn.expect_clear_names()
   drawn.expect_whole_headings()

@@ -5,11 +5,12 @@ import unicode/wrapping
 import ./animation { Playback }
 import ./card { Card }
 import ./chain { Handover }
+import ./changes
 import ./contest { Contest }
 import ./figure
 import ./film { Film }
 import ./labels { Flag }
-import ./layout { chart_height, chart_top, margin, pixels, text_width, width, x_of }
+import ./layout { chart_height, chart_top, key_row_height, margin, pixels, text_width, width, x_of }
 import ./plan { Course, Lineup, Person, Plan }
 import ./quantity { speeds_text, time_text }
 import ./report
@@ -21,7 +22,6 @@ const caption_top = 58
 const caption_size = 13
 const caption_line_height = 19
 const most_legend_columns = 3
-const legend_row_height = 20
 const lane_gap = 14
 
 data Lane { course: Course, lineup: Lineup, card: Card }
@@ -53,8 +53,10 @@ pub fn svg(contest: Contest, playback: Playback) -> Text {
   caption = caption_lines(contest, playback)
   legend_top = caption_top + caption.size * caption_line_height + 8
   (key, key_height) = legend(plan, names, legend_top)
+  (changes_key, changes_height) = changes.key(plan, names, legend_top + key_height)
+  change_lines = changes.lines(plan, playback.shown)
 
-  var top = legend_top + key_height
+  var top = legend_top + key_height + changes_height
   var lanes = List<Html>()
   for i, run in runs {
     flags = labels.flags(run.actors.map(actor => names[actor.person]))
@@ -70,7 +72,7 @@ pub fn svg(contest: Contest, playback: Playback) -> Text {
       <g transform="translate(0 {ground})">
       {tally.tank(run, max(most_emptied, 1), playback)}
       {scenery.draw(course, signs, headroom, playback.shown)}
-      {scene(plan, run, flags, playback)}
+      {scene(plan, run, flags, playback)}{change_lines}
       </g>
       </g>
       """)
@@ -84,7 +86,7 @@ pub fn svg(contest: Contest, playback: Playback) -> Text {
     {time_so_far(playback)}
     {tally.windows()}
     {heading(caption)}
-    {key}
+    {key}{changes_key}
     {lanes}</svg>
     """
   picture.xml() + "\n"
@@ -119,10 +121,9 @@ fn heading(caption: [Text]) -> Html {
     """
 }
 
-// A person's whole name, after their tag if they have one, and their speeds.
+// Who someone is, and the speeds that they start with.
 fn legend_entry(person: Person, label: Str) -> (Text, Text) {
-  who: Text = if label == person.name { label } else { "{label} {person.name}" }
-  (who, " {speeds_text(person.starting_speeds())}")
+  (labels.in_key(person, label), " {speeds_text(person.starting_speeds())}")
 }
 
 // The key to the crew's colors and tags, and its height. Long names leave room for fewer columns.
@@ -136,14 +137,14 @@ fn legend(plan: Plan, names: Map<Person, Text>, top: Int) -> (List<Html>, Int) {
   var entries = List<Html>()
   for i, (who, speeds) in texts {
     x = margin + i % columns * room / columns
-    y = top + i / columns * legend_row_height
+    y = top + i / columns * key_row_height
     entries.push("""
       <circle cx="{x + 5}" cy="{y - 4}" r="5" fill="{layout.color(plan.crew, plan.crew[i])}"/>
       <text x="{x + indent}" y="{y}" font-size="{font_size}" fill="#475569"><tspan font-weight="700" fill="#1e293b">{who}</tspan>{speeds}</text>
       """)
   }
 
-  (entries, texts.size.ceil_div(columns) * legend_row_height)
+  (entries, texts.size.ceil_div(columns) * key_row_height)
 }
 
 fn scene(plan: Plan, run: Film, flags: [Flag], playback: Playback) -> Html {
