@@ -44,7 +44,7 @@ pub fn Card.new(trial: Trial, is_recommended: Bool) -> Card {
 }
 
 pub fn Card.with_stations(stationed: Stationed) -> Card {
-  Stationed { course, trial } = stationed
+  (course, trial) = (stationed.course, stationed.trial)
   places = ["at"] + listed(course.stations.map(at => distance_text(at)), ":")
   Card.of(
     :stationed,

@@ -4,7 +4,7 @@
 part proofs/chain
 
 import ./motion
-import ./plan { Course, Person, Position, Speeds, Time }
+import ./plan { Change, Course, Person, Position, Speeds, Time }
 import ./rules
 
 // A job holds the time at which it ends.
@@ -156,19 +156,23 @@ pub fn Chain.step(edit self, end: Time) {
   claim rules.is_fair_step(old self, self)
 
   @make_changes()
+  spec changed = self
   @start_jobs()
   spec started = self
   next_change = @course.changes.get(@changes_made)?.time else end
   @walk(motion.steady_time(self, min(end, next_change) - @now))
   spec walked = self
   @finish_jobs()
-  proof phases_are_fair(old self, started, walked, self)
+  proof phases_are_fair(old self, changed, started, walked, self)
 }
 
 fn Chain.make_changes(edit self) {
   claim @now == old @now and @continues(old self)
+  claim @differs_only_in_speeds(old self) and @is_up_to_date()
 
   while @course.changes.get(@changes_made) is some(change) and change.time <= @now {
+    invariant @differs_only_in_speeds(old self)
+
     for edit worker in @workers {
       if worker.person == change.person { worker.speeds = change.speeds }
     }
@@ -213,6 +217,7 @@ fn Chain.walk(edit self, duration: Time) {
   // Whoever leads moves first, so that a follower can keep up.
   for i in reverse 0..@workers.size {
     invariant @has_walked(old self, duration, i, 0)
+    invariant @has_blamed_carriers(old self, i)
 
     @carry(i, duration)
   }
@@ -259,6 +264,7 @@ fn Chain.limit_behind(self, i: Size) -> Position {
 }
 
 fn Chain.finish_jobs(edit self) {
+  proved require @now > 0
   claim @now == old @now and @continues(old self)
   claim @has_finished_jobs(old self, @workers.size) and @has_logged(old self, @workers.size)
 
@@ -272,6 +278,7 @@ fn Chain.finish_jobs(edit self) {
 
 fn Chain.finish_job(edit self, i: Size) {
   require i < @workers.size
+  proved require @now > 0
   claim @now == old @now and @continues(old self)
 
   match @workers[i].activity {

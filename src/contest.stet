@@ -68,12 +68,15 @@ fn run_trial(course: Course, candidate: Candidate, time: Time) -> Trial {
 }
 
 // The best that a set of stations can do. Its course is the plan's, with those stations.
-pub data Stationed { course: Course, trial: Trial }
+pub type Stationed { pub readonly course: Course, pub readonly trial: Trial }
+  claim @course.suits(@trial.candidate.lineup.size)
+  claim @trial.describes(run(@course, @trial.candidate.lineup, @trial.time))
 
 // Whether it's the run, with these stations, of the first of `ranked` to deliver most with them.
 spec fn Stationed.is_best(self, plan: Plan, stations: [Position], ranked: [Trial]) -> Bool {
   @course == (Course { ..plan.course, stations })
-    and @trial.describes(run(@course, @trial.candidate.lineup, plan.time))
+    and @trial.time == plan.time
+    and ranked.all(other => @course.suits(other.candidate.lineup.size))
     and any best in 0..ranked.size {
       ranked[best].candidate == @trial.candidate and every i, other in ranked {
         emptied = run(@course, other.candidate.lineup, plan.time).emptied

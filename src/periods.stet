@@ -14,7 +14,13 @@ pub data Period {
   points: List<Point>,
 } where from < to
 
+spec fn Period.counts_own_pours(self, chain: Chain) -> Bool {
+  @delivered == chain.pours.count(end => @from < end <= @to)
+}
+
 fn Period.new(chain: Chain, from: Time, to: Time, changes: [Change]) -> Period {
+  claim result.counts_own_pours(chain)
+
   delivered = poured_by(chain, to) - poured_by(chain, from)
   Period { from, to, changes, delivered, points: settling.points_between(chain, from, to) }
 }
@@ -34,13 +40,12 @@ pub fn Period.hourly_rate(self) -> Int {
 // The chain has to have run past all of its changes.
 pub fn split(chain: Chain) -> List<Period> {
   claim result.sum(period => period.delivered) == chain.emptied
-  claim every period in result {
-    period.delivered == chain.pours.count(end => period.from < end <= period.to)
-  }
+  claim every period in result { period.counts_own_pours(chain) }
 
   var periods = List<Period>(), from: Time = 0, began = List<Change>()
   for changes in chain.course.changes.chunks_by(change => change.time) {
     invariant periods.sum(period => period.delivered) == chain.pours.count(end => end <= from)
+    invariant every period in periods { period.counts_own_pours(chain) }
 
     periods.push(Period(chain, from, changes[0].time, began))
     from = changes[0].time

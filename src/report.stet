@@ -112,7 +112,7 @@ fn point_text(point: Point) -> Text {
 }
 
 fn stations_text(stationed: Stationed, recommended: Trial) -> Text {
-  Stationed { course, trial } = stationed
+  (course, trial) = (stationed.course, stationed.trial)
   var lines = "Stations at {course.stations.map(at => distance_text(at)).join(", ")}\n"
   lines.add("Best with these: {names(trial)}\n{counts(trial)}\n")
   gain = difference(trial.delivered - recommended.delivered)

@@ -130,10 +130,7 @@ pub spec fn blames_only_neighbors(before: Chain, after: Chain) -> Bool {
 }
 
 pub spec fn is_anyone_at_a_station(chain: Chain) -> Bool {
-  any i in 1..chain.workers.size {
-    chain.course.stations.get(i - 1) is some(station)
-      and (chain.workers[i - 1].at == station or chain.workers[i].at == station)
-  }
+  any worker in chain.workers { chain.course.stations.has(worker.at) }
 }
 
 // What the worker at i does in the next step. Whoever is in place starts a job, for its whole time.
