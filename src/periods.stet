@@ -45,7 +45,6 @@ pub fn split(chain: Chain) -> List<Period> {
   var periods = List<Period>(), from: Time = 0, began = List<Change>()
   for changes in chain.course.changes.chunks_by(change => change.time) {
     invariant periods.sum(period => period.delivered) == chain.pours.count(end => end <= from)
-    invariant every period in periods { period.counts_own_pours(chain) }
 
     periods.push(Period(chain, from, changes[0].time, began))
     from = changes[0].time

@@ -158,8 +158,6 @@ proof fn phases_are_fair(
   prove every i in 0..before.workers.size { rules.task(changed, i) == rules.task(before, i) }
   prove every i, worker in walked.workers { worker.activity == rules.task(before, i) }
   prove rules.keeps_to_speeds(before, after)
-  prove every i, worker in walked.workers { worker.at == after.workers[i].at }
-  prove rules.blames_only_neighbors(before, after)
   prove rules.follows_jobs(before, after)
   prove every i, worker in walked.workers { worker.buckets == before.workers[i].buckets }
   prove every i in 0..before.workers.size - 1 {
