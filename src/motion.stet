@@ -36,7 +36,7 @@ fn velocities(chain: Chain) -> List<Int> {
   workers = chain.workers
   var speeds = List.filled(workers.size, 0)
   for i, worker in reverse workers {
-    if worker.activity is not :carrying or worker.at == chain.course.leg_end(i) { continue }
+    if worker.activity is not :carrying { continue }
     speeds[i] = chain.course.stride(worker.speeds, worker.at, :forward)
     if i + 1 < workers.size and workers[i + 1].at == worker.at {
       speeds[i] = min(speeds[i], speeds[i + 1])
@@ -44,11 +44,16 @@ fn velocities(chain: Chain) -> List<Int> {
   }
 
   for i, worker in workers {
-    if worker.activity is not :returning or worker.at == chain.course.leg_start(i) { continue }
+    if worker.activity is not :returning { continue }
     speeds[i] = -chain.course.stride(worker.speeds, worker.at, :back)
     if i > 0 and workers[i - 1].at == worker.at {
       speeds[i] = max(speeds[i], min(speeds[i - 1], 0))
     }
+  }
+
+  for i, station in chain.course.stations {
+    if workers[i].at == station { speeds[i] = min(speeds[i], 0) }
+    if workers[i + 1].at == station { speeds[i + 1] = max(speeds[i + 1], 0) }
   }
 
   speeds
