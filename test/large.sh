@@ -18,3 +18,15 @@ plan 10000 24 40 > crowd
 "$PROGRAM" crowd > out
 grep -qF '40 people on 10000 m for 24 h. Tried 42 lineups (not every order).' out
 grep -qF '</svg>' bucket-chain.svg
+
+# A change at every second of the longest time, with the most lineups and with stations.
+{
+  plan 200 24 6
+  echo 'stations: even'
+  seq 86399 | awk '{ printf "change: %d s, P%d, loaded 1.%d m/s, empty 2 m/s\n", $1, $1 % 6 + 1, $1 % 90 + 10 }'
+} > tiring
+"$PROGRAM" tiring --show 1 > out
+
+# The recommended lineup and the stations each have every period, and those add up to their runs.
+test "$(grep -c '^From ' out)" = 172800
+awk '/ filled = / { left = $4 } /^From / { left -= $3 } /^(Stations|Saved) / && left != 0 { exit 1 }' out
