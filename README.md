@@ -28,7 +28,8 @@ Ana to Cleo  settled at 17.8 m by 6:11
 Saved the picture as bucket-chain.svg
 ```
 
-Open bucket-chain.svg in a browser. It has a lane for each row of that table.
+Open bucket-chain.svg in a browser. It has a lane for each row of that table, and for each
+`stations:` line.
 
 | Option | What it does |
 |-|-|
@@ -53,13 +54,17 @@ slow: stairs, 12 m to 16 m, 50%   # any number of these, with the share of speed
 person: Ana, loaded 1.1 m/s, empty 1.6 m/s   # 0.01 m/s to 10 m/s
 person: Ben, loaded 0.5 m/s, empty 1.3 m/s
 lineup: Ana, Ben                  # optional: orders of your own to try, from the source
+
+change: 5 min, Ana, loaded 0.6 m/s, empty 1 m/s   # any number of these
+stations: 12 m                    # any number of these, each with a place for each pair, or `even`
 ```
 
 It always tries the order that you entered, your own lineups, slowest first, fastest first, and *most
 burdened first*, which starts with whoever loses most time to carrying a bucket. With up to six people
 it also tries every other order. With more, it tries each swap of two neighbors in slowest first.
 
-*Held up* is the share of the crew's time that's spent slowed or stopped by a neighbor.
+*Held up* is the share of the crew's time that's spent slowed or stopped by a neighbor, or waiting for
+one at a station.
 
 **Some plans are slow.** A large crew, a long time on a short route, or dozens of stretches can take a
 minute or more, and no plan is refused for that. These were measured on four cores:
@@ -70,15 +75,89 @@ minute or more, and no plan is refused for that. These were measured on four cor
 | 6 people on 1 m for 24 h, with handovers of 0 s | 3 min |
 | 6 people on 200 m for 24 h, with 36 stretches | 2 min |
 
+## Tiring, and assigned stations
+
+Stations only suit the crew that they were measured for, while the chain finds new points when someone
+tires. This is examples/tiring.txt, and its report:
+
+```text
+route: 30 m
+time: 40 min
+handover: 1 s
+fill: 2 s
+pour: 1.5 s
+slow: stairs, 12 m to 16 m, 50%
+person: Ana, loaded 1.1 m/s, empty 1.6 m/s
+person: Ben, loaded 0.5 m/s, empty 1.3 m/s
+person: Cleo, loaded 1.6 m/s, empty 1.9 m/s
+person: Dev, loaded 0.8 m/s, empty 1.5 m/s
+change: 20 min, Dev, loaded 0.4 m/s, empty 1 m/s
+stations: even
+stations: 4.9 m, 12.2 m, 17.8 m
+```
+
+```text
+4 people on 30 m for 40 min. Tried 24 lineups (every order).
+Each lineup is listed from the source to the far end.
+
+Lineup               Delivered  Held up  Handover points
+Ben, Dev, Ana, Cleo        139       0%  settled by 23:49  slowest first, most burdened first
+Ana, Ben, Cleo, Dev        114      20%  still moving      as entered
+Cleo, Ana, Dev, Ben        106      30%  still moving      fastest first
+
+Recommended: Ben, Dev, Ana, Cleo
+141 filled = 139 emptied + 2 being carried
+
+From 0:00: 72 delivered, 216 an hour
+Ben to Dev   settled at 4.9 m by 5:35
+Dev to Ana   settled at 12.2 m by 5:12
+Ana to Cleo  settled at 17.9 m by 6:11
+
+From 20:00: 67 delivered, 201 an hour
+Dev changes to loaded 0.4 m/s, empty 1 m/s
+Ben to Dev   settled at 5.4 m by 22:32
+Dev to Ana   settled at 10.0 m by 22:45
+Ana to Cleo  settled at 16.5 m by 23:49
+
+Stations at 7.5 m, 15 m, 22.5 m
+Best with these: Dev, Ana, Cleo, Ben
+94 filled = 92 emptied + 2 being carried
+Held up 27%. Delivered 47 fewer than without stations.
+From 0:00: 50 delivered, 150 an hour
+From 20:00: 42 delivered, 126 an hour
+
+Stations at 4.9 m, 12.2 m, 17.8 m
+Best with these: Ben, Dev, Ana, Cleo
+115 filled = 113 emptied + 2 being carried
+Held up 16%. Delivered 26 fewer than without stations.
+From 0:00: 70 delivered, 210 an hour
+From 20:00: 43 delivered, 129 an hour
+
+Saved the picture as bucket-chain.svg
+```
+
+A **change** gives someone new speeds from that moment, in every run. Its time is a whole number of
+seconds, above 0 and before the run's end, and one person can't change twice at one time. The changes
+cut the run into periods. The recommendation goes by the whole time, and "settled" in the table by the
+last period.
+
+**Stations** are strictly rising and strictly inside the route, and `even` divides it equally. They give
+each person a leg, and whoever reaches a station first waits there. Each line is run with every lineup
+that was tried, so it takes about as long again, and the best is reported. They're only a comparison,
+and never alter the recommendation or the table.
+
 ## The picture's labels
 
-With up to 14 people and 12 stretches, and names of up to 50 columns, no text prints over other text or
-runs out of its lane or the picture. Larger plans are still drawn, and may be crowded.
+With up to 14 people, 12 stretches and 6 changes, and names of up to 50 columns, no text prints over
+other text or runs out of its lane or the picture. Larger plans are still drawn, and may be crowded.
 
 - Each lane's heading gives its whole lineup, on as many lines as that takes.
 - Each stretch is named above a bracket that runs from its start to its end.
 - Each figure carries its name, raised on a pole if it would be in the way in a queue. A name of more
   than about 12 letters becomes a tag, such as #3, and the key at the top says who that is.
+- A lane with stations has their places in its heading, and a post at each.
+- Each change is a dashed line across every chart, with its number at the right. The key says who
+  changed, when, and to what speeds.
 
 Fonts differ between viewers, so all text gets its room by one rule. A column is 1.1 times as wide as
 the font's size, or 0.75 for a digit, a space, one of `.,:'-/()` or a letter from a to z other than m
@@ -93,10 +172,14 @@ and w. A Chinese character or an emoji is two columns.
 - A bucket counts as filled only when the first person finishes filling it at the source, and as
   delivered only when the last finishes pouring it at the far end. In between, it only changes hands
   when two neighbors at the same spot finish a handover. None of those jobs ends before its time.
-- Carriers only go forward and the empty-handed only go back, never faster than their own speeds.
-  Someone with a job stands still.
-- Each handover is recorded once, with its giver and place and the time that its step ended.
-- Time only counts as held up in a step that ends with two neighbors at the same spot.
+- Carriers only go forward and the empty-handed only go back, never faster than the speeds that they
+  have at that moment. Someone with a job stands still.
+- No change gives anyone its speeds before its time, and no step runs past one.
+- With stations, nobody leaves their own leg, and every handover is exactly at that pair's station.
+- Each handover is recorded once, with its giver and place and the time that its step ended. So is each
+  pour, with its time.
+- Time only counts as held up in a step that ends with two neighbors at the same spot, or with someone
+  at a station.
 
 **Proved,** of the comparison:
 - Every lineup is the whole crew, once each. The order that you entered and your own lineups are among
@@ -105,6 +188,10 @@ and w. A Chinese character or an emoji is two columns.
   whole time.
 - No lineup that was tried delivered more than the recommended one. Of those that delivered as many,
   one that's judged to have settled is preferred, and then the one held up least.
+- Each `stations:` line is reported with the counts of a run with those stations, for the same time and
+  changes. No lineup that was tried delivers more with them, and of equals it's the first in the ranking.
+- Each period's deliveries are the pours that ended after its start and by its end, and they add up to
+  the run's.
 - The sorts for slowest first and most burdened first are in order, and equally burdened people stay
   slowest first.
 
@@ -118,7 +205,9 @@ are made from. They don't say that the program finishes, or that anyone walks as
 **Only tested:**
 - That people keep up their full speed, slow down on a slow stretch and start and end each job on time,
   and how long they're held up. Runs are compared with a separate model that takes one millisecond at a
-  time, and with the balance points that theory predicts.
+  time, with and without changes and stations, and with the balance points that theory predicts.
+- That a run is exactly the same up to a change as it would be without it, and that a `stations:` line
+  leaves the rest of the report alone. Also where the periods start and end, and their hourly rates.
 - The formula for a burden, which the proof shares with the code. Also which other lineups are tried
   (every order, or the swaps), the name that each is given, and that the first tried wins a full tie.
 - That the plan is read as it was written, judging what has settled, and the wording of the report.
@@ -128,7 +217,8 @@ are made from. They don't say that the program finishes, or that anyone walks as
   browser.
 - That the picture can be read. For generated plans and for the largest within the limits, every text
   is read back from the SVG, measured by the rule above and followed through the whole loop. So is each
-  stretch's bracket. Headings are compared with their lineups, and tags with the key.
+  stretch's bracket, each post and each change's line. Headings are compared with their lineups, and
+  tags and changes with the key.
 
 **Checked as the program runs:** the ranges of the plan's numbers, and any arithmetic and indexes that
 the compiler couldn't prove safe.
