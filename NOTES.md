@@ -1,7 +1,13 @@
 # Notes
 
 ## Open questions
-None.
+**What should happen when a starting place is outside that person's leg?** The ticket for `start:` has
+runs with stations begin at the same places, but rule 9 keeps everyone in their own leg. With
+`stations: 5 m, 11 m` and `start: 0 m, 15 m, 20 m`, both can't hold. Rule 9 is kept: in the runs with those
+stations, the second person starts at 11 m, the nearest point of their leg. That comparison is then not
+quite like for like, so its part of the report and its lane both say so. The other choices are to let
+people walk to their legs first, which loosens rule 9, or to refuse the plan, though no `start:` line can
+suit both `stations: 1 m, 2 m` and `stations: 8 m, 9 m`.
 
 ## Rules that must always hold
 1. Nobody passes anybody, and nobody leaves the route.
@@ -20,11 +26,15 @@ None.
 10. A change alters nothing before its time, and nobody ever exceeds the speeds that they have at that
     moment.
 11. The periods' deliveries add up to the run's.
+12. Every lineup is tried from the same starting places, with empty hands. With stations, rule 9 comes
+    first: whoever's place is outside their leg starts at its nearer end, in every lineup alike.
 
 ## Other rules
-- Without stations, everyone starts at the source with empty hands, so a short run includes the time to
-  spread out. With them, each starts at their leg's end nearer the source, and waiting there for the
+- Without a `start:` line, everyone's starting place is the source, so a short run includes the time to
+  spread out. With stations, that puts each at their leg's end nearer the source. Waiting there for the
   first bucket counts as held up, like any other wait at a station.
+- If stations move anyone from their place in a `start:` line, that `stations:` line's part of the report
+  lists where everyone did start, and its lane says that places were moved.
 - People walk back empty-handed, and the source never runs out of buckets.
 - There's one handover time for the whole crew, and it stops both people.
 - A bucket counts as filled when filling ends, and as delivered when pouring ends. During a handover
