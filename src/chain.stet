@@ -94,7 +94,7 @@ pub type Chain {
     finish_job,
   ] { rules.leads_to(old self, self) }
 
-// Everyone starts with empty hands, at the source or else at the station that begins their leg.
+// Everyone starts with empty hands, at a place that doesn't depend on who they are.
 pub fn Chain.new(course: Course, lineup: [Person]) -> Chain {
   require course.suits(lineup.size)
   claim result.course == course and result.is_lineup(lineup)
@@ -104,13 +104,14 @@ pub fn Chain.new(course: Course, lineup: [Person]) -> Chain {
     and result.handovers.is_empty()
   claim every i, worker in result.workers {
     worker.activity is :returning
-      and worker.at == if i == 0 or course.stations.is_empty() { 0 } else { course.stations[i - 1] }
+      and worker.buckets == 0
+      and worker.at == rules.starting_place(course, i)
   }
 
   workers = List.filled_by(lineup.size, i => Worker {
     person: lineup[i],
     speeds: lineup[i].starting_speeds(),
-    at: course.leg_start(i),
+    at: course.starting_place(i),
     activity: :returning,
     buckets: 0,
   })

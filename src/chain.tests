@@ -133,3 +133,33 @@ test "waiting at a station takes one step, however long it lasts" {
 
   expect chain.emptied == 2 and steps < 50
 }
+
+test "the first person has to walk back to the source before filling" {
+  course = Course { length: meters(10), fill: 2000, starts: [meters(6)] }
+  lineup = [walker(1000, 2000)]
+  expect run(course, lineup, 1000).workers[0].at == meters(4)
+  expect run(course, lineup, 4999).filled == 0 and run(course, lineup, 5000).filled == 1
+}
+
+test "of two who start at one place, the faster is held up only if they're second" {
+  (slow, fast) = (walker(1000, 1000), walker(2000, 2000))
+  course = Course { length: meters(10), starts: [meters(10), meters(10)] }
+  (blocked, free) = (run(course, [slow, fast], 3000), run(course, [fast, slow], 3000))
+  expect blocked.workers.map(worker => worker.at) == [meters(7), meters(7)]
+  expect free.workers.map(worker => worker.at) == [meters(4), meters(7)]
+  expect (blocked.held_up, free.held_up) == (3000, 0)
+}
+
+test "with stations, only those whose place is outside their leg start elsewhere" {
+  (wanted, expected) = each(
+    ([4, 9, 19], [4, 9, 19]),
+    ([5, 5, 11], [5, 5, 11]),
+    ([0, 15, 20], [0, 11, 20]),
+    ([0, 0, 0], [0, 5, 11]),
+    ([20, 20, 20], [5, 11, 20]),
+  )
+  starts = wanted.map(place => Position(meters(place)))
+  course = Course { length: meters(20), stations: [meters(5), meters(11)], starts }
+  chain = Chain(course, List.filled(3, walker(1000, 1000)))
+  expect chain.workers.map(worker => Int(worker.at)) == expected.map(meters)
+}

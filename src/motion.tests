@@ -74,7 +74,12 @@ fn Model.finish_jobs(edit self, now: Time) {
 
 fn expect_same_as_model(course: Course, lineup: [Person], time: Time) {
   var model = Model { walkers: lineup.map(_ => Walker {}) }
-  for i, station in course.stations { model.walkers[i + 1].at = station }
+  for i, place in course.starts { model.walkers[i].at = place }
+  for i, station in course.stations {
+    if model.walkers[i].at > station { model.walkers[i].at = station }
+    if model.walkers[i + 1].at < station { model.walkers[i + 1].at = station }
+  }
+
   var people = copy lineup
   for now in 1..=time {
     // This tick runs from now - 1 to now.
@@ -116,6 +121,7 @@ test "a run is the same as one that's taken tick by tick" (
   jobs: (Brief, Brief, Brief),
   tiring: Few<(Tenth, u8, Speeds)>,
   legs: [Leg; 5],
+  scattered: [Decimeter; 6],
 ) {
   stretches = slow.map(((a, b, percent)) => Stretch {
     name: "slow",
@@ -142,6 +148,10 @@ test "a run is the same as one that's taken tick by tick" (
 
   stations = List.filled_by(others.size, i => Position(legs[..i + 1].sum() * meters(1) / 1000))
   expect_same_as_model(Course { ..course, stations }, lineup, 4000)
+
+  starts = scattered[..lineup.size].sorted().map(place => Position(meters(place) / 10))
+  expect_same_as_model(Course { ..course, starts }, lineup, 4000)
+  expect_same_as_model(Course { ..course, stations, starts }, lineup, 4000)
 }
 
 test "a long run with stairs is the same as one that's taken tick by tick" {
@@ -163,4 +173,14 @@ test "so is one with changes, and stations at the stairs' edge and on them" {
   }
 
   expect_same_as_model(course, lineup, 300_000)
+}
+
+test "so is one that starts in any way at the ends, the stations or a stretch's edges" {
+  starts = [each(0..=4), each(0..=4), each(0..=4)].map(place => Position(meters(place) / 4))
+  if not starts.is_sorted() { return }
+  mud = Stretch { name: "mud", from: meters(1) / 2, to: meters(3) / 4, percent: 45 }
+  course = Course { length: meters(1), stretches: [mud], handover: 30, starts }
+  lineup = [walker(3370, 2100), walker(1610, 4930), walker(2990, 2730)]
+  expect_same_as_model(course, lineup, 2000)
+  expect_same_as_model(Course { ..course, stations: [meters(1) / 4, mud.to] }, lineup, 2000)
 }

@@ -37,7 +37,8 @@ pub type Changes = List<Change> where every i in 1..it.size { it[i - 1].time <= 
 // A part of the route on which everyone keeps only `percent` of their speed.
 pub data Stretch { name: Text, from: Position, to: Position, percent: Percent }
 
-// What a lineup faces: the route, how long each job takes, whose speeds change, and any stations.
+// What a lineup faces: the route, how long each job takes, whose speeds change, and any stations
+// and starting places.
 pub data Course {
   length: Length,
   stretches: List<Stretch> = [],
@@ -46,6 +47,7 @@ pub data Course {
   pour: Time = 0,
   changes: Changes = [],
   stations: List<Position> = [],
+  starts: List<Position> = [],  // by place in the lineup, or empty if the plan doesn't say
 }
 
 // Whether these places cut a route into one leg for each person.
@@ -55,13 +57,27 @@ pub fn are_stations(places: [Position], length: Length, crew_size: Int) -> Bool 
     and every i in 1..places.size { places[i - 1] < places[i] }
 }
 
+// Whether these places put everyone on the route, in order.
+pub fn are_starts(places: [Position], length: Length, crew_size: Int) -> Bool {
+  places.size == crew_size
+    and (places.all(at => at <= length))
+    and every i in 1..places.size { places[i - 1] <= places[i] }
+}
+
 pub fn Course.suits(self, crew_size: Int) -> Bool {
-  @stations.is_empty() or are_stations(@stations, @length, crew_size)
+  (@stations.is_empty() or are_stations(@stations, @length, crew_size))
+    and (@starts.is_empty() or are_starts(@starts, @length, crew_size))
 }
 
 // The ends of the leg of whoever is at i in the lineup. Without stations, it's the whole route.
 pub fn Course.leg_start(self, i: Size) -> Position { @stations.get(i - 1) else 0 }
 pub fn Course.leg_end(self, i: Size) -> Position { @stations.get(i) else @length }
+
+// Where whoever is at i in the lineup sets off. Nobody may be outside their own leg (rule 9 of
+// NOTES.md), so a place that's beyond it gives way to the leg's nearer end.
+pub fn Course.starting_place(self, i: Size) -> Position {
+  (@starts.get(i) else 0).clamp(@leg_start(i), @leg_end(i))
+}
 
 // People in order from the source.
 pub type Lineup = List<Person>
@@ -76,6 +92,7 @@ pub data Plan {
   where not crew.is_empty(),
     time > 0,
     course.stations.is_empty(),
+    course.suits(crew.size),
     course.changes.all(change => 0 < change.time < time),
     stations.all(places => are_stations(places, course.length, crew.size))
 

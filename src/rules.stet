@@ -1,6 +1,15 @@
-// What may happen in one step of a chain, for the claims in chain.stet. It calls none of that code.
+// Where a chain starts and what may happen in one step, for the claims in chain.stet. It calls none
+// of that code.
 import ./chain { Activity, Chain }
-import ./plan { Change, Person, Speeds }
+import ./plan { Change, Course, Person, Speeds }
+
+// The plan's place for whoever is at i, or else the source, unless a station is in the way.
+pub spec fn starting_place(course: Course, i: Int) -> Int {
+  wanted = course.starts.get(i) else 0
+  if course.stations.get(i - 1) is some(behind) and wanted < behind { return behind }
+  if course.stations.get(i) is some(ahead) and wanted > ahead { return ahead }
+  wanted
+}
 
 // Whether a chain can get from `start` to `end` by fair steps alone.
 pub spec fn leads_to(start: Chain, end: Chain) -> Bool {
