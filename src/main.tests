@@ -1,6 +1,6 @@
 // These tests run the real main on a simulated machine.
 import server/scenarios { CommandResult, read_file, run_command, write_file }
-import ./samples { compared, crowded }
+import ./samples { compared, crowded, scattered }
 import ./viewer
 
 const stairs: [u8] = embed "../examples/stairs.txt"
@@ -322,4 +322,27 @@ test "each stations line has a lane after the others, with the report's results"
     ]
     expect svg.contains(">113 delivered in 40 min<") and svg.contains(">held up 16%<")
   })
+}
+
+test "the reports of plans with starting places" with scenarios {
+  (name, command) = each(
+    ("spread", "plan"),
+    ("alone", "plan"),
+    ("far_end", "plan --all"),
+    ("stations", "plan --all"),
+    ("source", "plan"),
+  )
+  with_plan(scattered("{name}.plan"), () => {
+    expect run_command(command) == CommandResult { stdout: scattered("{name}.report") }
+  })
+}
+
+test "starting places that are too few, out of order or off the route are a mistake"
+    with scenarios {
+  (places, message) = each(
+    ("0 m, 10 m", "expected 3 places, one for each person"),
+    ("0 m, 12 m, 11.999 m", "no starting place can be less than the one before"),
+    ("0 m, 10 m, 20.001 m", "expected a place on the route, from 0 m to 20 m"),
+  )
+  expect_refused("start: {places}", "plan:7: {message}")
 }

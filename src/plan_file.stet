@@ -2,14 +2,25 @@
 import unicode
 import ./plan {
   Change, Changes, Course, Length, Lineup, Person, Plan, Position, Speed, Speeds, Stretch, Time,
-  are_stations, is_whole_crew,
+  are_starts, are_stations, is_whole_crew,
 }
 import ./quantity { nanometers_per_millimeter }
 
 // `line` is none if the mistake is something that the plan lacks.
 pub data Mistake { line: Int?, message: Text }
 
-type Word = route | time | handover | fill | pour | slow | person | lineup | change | stations
+type Word =
+  | route
+  | time
+  | handover
+  | fill
+  | pour
+  | slow
+  | person
+  | lineup
+  | change
+  | stations
+  | start
 
 data Entry { line: Int, word: Word, value: Str }
 
@@ -36,6 +47,10 @@ pub fn parse(text: Str) -> Plan {
   crew = read_crew(entries)
   lineups = entries.filter(entry => entry.word is :lineup).map(entry => read_lineup(entry, crew))
   course.changes = read_changes(entries, crew, time)
+  if single(entries, :start) is some(entry) {
+    course.starts = read_starts(entry, length, crew.size)
+  }
+
   stations = entries
     .filter(entry => entry.word is :stations)
     .map(entry => read_stations(entry, length, crew.size))
@@ -213,6 +228,19 @@ fn read_change_time(entry: Entry, text: Str, end: Time) -> Time {
   fail entry.mistake(
     "expected a time in whole seconds, after 0 s and before {quantity.time_text(end)}"
   )
+}
+
+fn read_starts(entry: Entry, length: Length, crew_size: Int) -> List<Position> {
+  places = entry.parts().map(part => read_place(entry, part, length))
+  if places.size != crew_size {
+    fail entry.mistake("expected {crew_size.with_noun("place", "places")}, one for each person")
+  }
+
+  if not are_starts(places, length, crew_size) {
+    fail entry.mistake("no starting place can be less than the one before")
+  }
+
+  places
 }
 
 fn read_stations(entry: Entry, length: Length, crew_size: Int) -> List<Position> {

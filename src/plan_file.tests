@@ -4,6 +4,7 @@ const smallest = "route: 30 m\ntime: 1 min\nhandover: 2 s\nperson: Ana, loaded 1
 
 const everything = """
   # The lines can come in any order.
+  start: 0.125m, 30 m
   lineup: zoë lee, Ana
   change: 5 min, zoë lee, loaded 0.5 m/s, empty 1 m/s
   change: 300 s, Ana, loaded 0.6 m/s, empty 1.1 m/s
@@ -36,6 +37,7 @@ test "every kind of line is read" {
       change(300_000, zoe, 500, 1000),
       change(300_000, ana, 600, 1100),
     ],
+    starts: [125_000_000, meters(30)],
   }
 
   expect parse(everything) == Plan {
@@ -140,4 +142,25 @@ test "even stations are each rounded down to a millimeter, which has to leave ev
     == [[6_666_000_000, 13_333_000_000]]
   expect parse(with_crew(1000, "1 m") + "stations: even").stations[0][0] == 1_000_000
   expect parse(with_crew(1001, "1 m") + "stations: even") fails Mistake { line: 1005, .. }
+}
+
+test "starting places are given once, one for each person, in order and on the route" {
+  (places, line, reason) = each(
+    ("", 6, "expected a place"),
+    ("5, 9", 6, "expected a place"),
+    ("5 m, 9 m,", 6, "expected a place"),
+    ("5 m, 9.0001 m", 6, "expected a place"),
+    ("-1 m, 9 m", 6, "from 0 m to 30 m"),
+    ("5 m, 30.001 m", 6, "from 0 m to 30 m"),
+    ("5 m", 6, "expected 2 places"),
+    ("5 m, 9 m, 12 m", 6, "expected 2 places"),
+    ("9 m, 5 m", 6, "less than the one before"),
+    ("5 m, 9 m\nstart: 5 m, 9 m", 7, "already a start: line"),
+  )
+  _ = parse(with_crew(2, "30 m") + "start: {places}") catch mistake {
+    expect mistake.line == line and mistake.message.contains(reason)
+    return
+  }
+
+  expect false
 }

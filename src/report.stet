@@ -3,7 +3,7 @@ import unicode
 import ./contest { Contest, Stationed, Trial }
 import ./lineups
 import ./periods { Period }
-import ./plan { Person }
+import ./plan { Course, Person, Position }
 import ./quantity { clock_text, distance_text, rounded_distance_text, speeds_text, time_text }
 import ./settling { Point }
 
@@ -11,7 +11,7 @@ pub fn text(contest: Contest, lists_all: Bool) -> Text {
   best = contest.recommended()
   (course, lineup) = (contest.plan.course, best.candidate.lineup)
   var sections: List<Text> = [
-    "{summary(contest)}\nEach lineup is listed from the source to the far end.\n",
+    "{summary(contest)}\nEach lineup is listed from the source to the far end.\n{starts_line(course)}",
     comparison(if lists_all { contest.trials } else { contest.highlights() }),
     recommendation(contest),
   ]
@@ -32,6 +32,13 @@ pub fn summary(contest: Contest) -> Text {
   scope = if lineups.tries_every_order(plan) { "every order" } else { "not every order" }
   "{people} on {distance_text(plan.course.length)} for {time_text(plan.time)}. Tried {tried} ({scope})."
 }
+
+// It's empty if the plan doesn't say where people start.
+fn starts_line(course: Course) -> Text {
+  if course.starts.is_empty() { "" } else { "Starting places: {places_text(course.starts)}\n" }
+}
+
+fn places_text(places: [Position]) -> Text { places.map(at => distance_text(at)).join(", ") }
 
 fn names(trial: Trial) -> Text { trial.candidate.lineup.map(person => person.name).join(", ") }
 
@@ -113,7 +120,7 @@ fn point_text(point: Point) -> Text {
 
 fn stations_text(stationed: Stationed, recommended: Trial) -> Text {
   (course, trial) = (stationed.course, stationed.trial)
-  var lines = "Stations at {course.stations.map(at => distance_text(at)).join(", ")}\n"
+  var lines = "Stations at {places_text(course.stations)}\n"
   lines.add("Best with these: {names(trial)}\n{counts(trial)}\n")
   gain = difference(trial.delivered - recommended.delivered)
   lines.add("Held up {held_up(trial)}. Delivered {gain} without stations.\n")

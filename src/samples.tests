@@ -13,6 +13,7 @@ pub fn change(time: Time, person: Person, loaded: Speed, empty: Speed) -> Change
 
 const crowded_files = embed "../test/crowded/"
 const compared_files = embed "../test/compared/"
+const scattered_files = embed "../test/scattered/"
 
 // A plan whose picture has little room for its labels, or that plan's report.
 pub fn crowded(file: Str) -> Text {
@@ -23,5 +24,11 @@ pub fn crowded(file: Str) -> Text {
 // A plan with changes or stations, or that plan's report.
 pub fn compared(file: Str) -> Text {
   (_, bytes) = compared_files.first_where(each => each.0 == file) else panic("there's no {file}")
+  bytes.utf8_lossy()
+}
+
+// A plan with starting places, or that plan's report.
+pub fn scattered(file: Str) -> Text {
+  (_, bytes) = scattered_files.first_where(each => each.0 == file) else panic("there's no {file}")
   bytes.utf8_lossy()
 }

@@ -1,0 +1,12 @@
+route: 20 m
+time: 6 min
+handover: 1 s
+fill: 2 s
+pour: 1.5 s
+person: Ana, loaded 1.1 m/s, empty 1.6 m/s
+person: Ben, loaded 0.5 m/s, empty 1.3 m/s
+person: Cleo, loaded 1.6 m/s, empty 1.9 m/s
+change: 3 min, Ana, loaded 0.6 m/s, empty 1 m/s
+stations: even
+stations: 5 m, 11 m
+start: 4.5 m, 9.125 m, 19 m
