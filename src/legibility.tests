@@ -8,7 +8,7 @@ import ./picture
 import ./plan { Course, Percent, Person, Plan, Position, Speed, Stretch }
 import ./plan_file
 import ./quantity { clock_text, distance_text, speeds_text }
-import ./samples { change, compared, crowded, meters }
+import ./samples { change, compared, crowded, meters, scattered }
 import ./viewer { Area, Label, Panel, View }
 
 // A picture, and the contest that it should show.
@@ -63,12 +63,16 @@ type Leg = Int where 1 <= it <= 38
 type Quarter = Int where 1 <= it < 20
 type Tiring = List<(u8, Quarter, Speed, Speed)> where it.size <= 6
 
+// A starting place, in sevenths of the route, so that people often share one.
+type Seventh = Int where 0 <= it <= 7
+
 data Sketch {
   crew: Crew,
   stretches: Stretches,
   route: Meters,
   legs: [Leg; 13]? = none,
   tiring: Tiring = [],
+  starts: [Seventh; 14]? = none,
 }
 
 fn Sketch.plan(self) -> Plan {
@@ -92,7 +96,12 @@ fn Sketch.plan(self) -> Plan {
     change(250 * quarters, crew[Int(who) % crew.size], loaded, empty)
   })
 
-  Plan { course: Course { length, stretches, handover: 200, changes }, crew, time: 5000, stations }
+  var course = Course { length, stretches, handover: 200, changes }
+  if @starts is some(starts) {
+    course.starts = starts[..crew.size].sorted().map(sevenths => Position(length * sevenths / 7))
+  }
+
+  Plan { course, crew, time: 5000, stations }
 }
 
 fn is_stretch(label: Label) -> Bool { label.color == "#92400e" }
@@ -230,6 +239,43 @@ fn Drawn.expect_posts(self) {
 
 test "each station has a post in its own lane, below the figures' labels" (sketch: Sketch) {
   draw(sketch.plan()).expect_posts()
+}
+
+fn Drawn.expect_starts_listed(self) {
+  lines = @view.header.labels.map(label => label.text)
+  listed = lines.join(" ").cut_text("Starting places: ").1.map(rest => "{rest.cut_text(" Each").0}")
+  places = @contest.plan.course.starts.map(at => distance_text(at))
+  if places.is_empty() { expect listed is none } else { expect listed == places.join(", ") }
+  expect not lines.any(line => line.cut(' ').0 is "m" | "m,")
+}
+
+test "the text at the top lists any starting places, each beside its unit" (sketch: Sketch) {
+  draw(sketch.plan()).expect_starts_listed()
+}
+
+test "the longest list of starting places can be read" {
+  crew = List.filled(14, (Spelling.any_length(:wide, 50), Speed(9999), Speed(9999)))
+  drawn = draw(Sketch { crew, stretches: [], route: each(1, 100, 10_000), starts: [6; 14] }.plan())
+  drawn.expect_starts_listed()
+  drawn.expect_all_text_clear()
+}
+
+// Where each figure is as the loop begins.
+fn first_places(lane: Panel) -> List<F64> {
+  lane.labels.filter(is_on_figure).map(label => label.moves[0].1)
+}
+
+// The route runs from 120 to 880.
+test "in every lane, the figures set off from their starting places" {
+  (name, places): (Str, List<F64>) = each(
+    ("spread", [120.0, 373.3, 626.7, 880.0]),
+    ("alone", [576.0]),
+    ("far_end", [854.0, 880.0]),
+    ("stations", [291.0, 466.8, 842.0]),
+  )
+  lanes = draw(plan_file.parse(scattered("{name}.plan"))).view.lanes
+  expect not lanes.is_empty()
+  for lane in lanes { expect first_places(lane) == places }
 }
 
 fn is_change(label: Label) -> Bool { label.text.starts_with("change ") }

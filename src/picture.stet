@@ -99,12 +99,16 @@ fn caption_lines(contest: Contest, playback: Playback) -> List<Text> {
     "Shown"
   }
 
+  // No-break spaces keep each place with its unit while the caption is wrapped.
+  starts = report.starts_line(contest.plan.course).replace(" m", "\u{a0}m")
   caption = """
     {report.summary(contest)} {part} at {playback.speed}× speed.
-    Each handover leaves a mark in the giver's color.
+    {starts}Each handover leaves a mark in the giver's color.
     Time runs down each chart, so a straight line is a point that has settled.
     """
-  wrapping.at_spaces(caption, F64(width - 2 * margin), word => F64(text_width(word, caption_size)))
+  wrapping
+    .at_spaces(caption, F64(width - 2 * margin), word => F64(text_width(word, caption_size)))
+    .map(line => line.replace("\u{a0}", " "))
 }
 
 fn heading(caption: [Text]) -> Html {

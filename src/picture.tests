@@ -125,6 +125,19 @@ test "so has each in a run with changes or stations" {
   expect expect_true_picture(Plan { course, crew, time: 600_000, stations }, playback) > 30
 }
 
+test "a starting place leaves no mark or dot" {
+  crew = [walker(1100, 1600), walker(500, 1300), walker(1600, 1900)]
+  course = Course {
+    length: meters(30),
+    handover: 1000,
+    starts: [meters(5), meters(25), meters(25)],
+  }
+
+  plan = Plan { course, crew, time: 600_000, stations: [[meters(10), meters(20)]] }
+  expect expect_true_picture(plan, Playback { shown: 2000, speed: 6 }) == 0
+  expect expect_true_picture(plan, Playback { shown: 600_000, speed: 6 }) > 30
+}
+
 type Walk = Int where 300 <= it <= 3000
 type Crew = List<(Walk, Walk)> where 1 <= it.size <= 4
 type Millimeters = Int where 1000 <= it <= 20_000

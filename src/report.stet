@@ -34,7 +34,7 @@ pub fn summary(contest: Contest) -> Text {
 }
 
 // It's empty if the plan doesn't say where people start.
-fn starts_line(course: Course) -> Text {
+pub fn starts_line(course: Course) -> Text {
   if course.starts.is_empty() { "" } else { "Starting places: {places_text(course.starts)}\n" }
 }
 
