@@ -46,11 +46,17 @@ pub fn Card.new(trial: Trial, is_recommended: Bool) -> Card {
 pub fn Card.with_stations(stationed: Stationed) -> Card {
   (course, trial) = (stationed.course, stationed.trial)
   places = ["at"] + listed(course.stations.map(at => distance_text(at)), ":")
+  moved = if course.moved_starts() is none {
+    ""
+  } else {
+    ", with starting places moved into each person's leg"
+  }
+
   Card.of(
     :stationed,
     places,
     trial,
-    "the best lineup for these stations",
+    "the best lineup for these stations{moved}",
     "held up {report.held_up(trial)}",
   )
 }

@@ -253,9 +253,10 @@ test "the text at the top lists any starting places, each beside its unit" (sket
   draw(sketch.plan()).expect_starts_listed()
 }
 
-test "the longest list of starting places can be read" {
+test "the longest list of starting places can be read, and so can the note that they moved" {
+  route = each(1, 100, 10_000)
   crew = List.filled(14, (Spelling.any_length(:wide, 50), Speed(9999), Speed(9999)))
-  drawn = draw(Sketch { crew, stretches: [], route: each(1, 100, 10_000), starts: [6; 14] }.plan())
+  drawn = draw(Sketch { crew, stretches: [], route, legs: [1; 13], starts: [6; 14] }.plan())
   drawn.expect_starts_listed()
   drawn.expect_all_text_clear()
 }

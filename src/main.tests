@@ -346,3 +346,23 @@ test "starting places that are too few, out of order or off the route are a mist
   )
   expect_refused("start: {places}", "plan:7: {message}")
 }
+
+test "only stations that move someone from their starting place say so" with scenarios {
+  plan = "{trio}\nstart: 0 m, 15 m, 20 m\nstations: 5 m, 11 m\nstations: 5 m, 15 m\n"
+  with_plan(plan, () => {
+    report = run_command("plan").stdout
+    expect report.lines()[2] == "Starting places: 0 m, 15 m, 20 m"
+    expect report.contains(
+      "Stations at 5 m, 11 m\nStarting places, moved into each person's leg: 0 m, 11 m, 20 m\nBest"
+    )
+    expect report.contains("Stations at 5 m, 15 m\nBest")
+
+    svg = read_file("bucket-chain.svg") else panic("it was saved")
+    lanes = svg.split_text(`class="lane"`).list()
+    expect svg.count("starting places moved") == 1
+    expect lanes[lanes.size - 2].contains("starting places moved")
+
+    write_file("plan", plan.replace("stations:", "#"))
+    expect run_command("plan").stdout.cut_text("Saved").0 == report.cut_text("Stations at").0
+  })
+}

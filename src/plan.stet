@@ -79,6 +79,12 @@ pub fn Course.starting_place(self, i: Size) -> Position {
   (@starts.get(i) else 0).clamp(@leg_start(i), @leg_end(i))
 }
 
+// Where everyone sets off, if the stations move anyone from a place that the plan gave them.
+pub fn Course.moved_starts(self) -> List<Position>? {
+  places = List.filled_by(@starts.size, i => @starting_place(i))
+  if places == @starts { none } else { places }
+}
+
 // People in order from the source.
 pub type Lineup = List<Person>
 

@@ -121,6 +121,10 @@ fn point_text(point: Point) -> Text {
 fn stations_text(stationed: Stationed, recommended: Trial) -> Text {
   (course, trial) = (stationed.course, stationed.trial)
   var lines = "Stations at {places_text(course.stations)}\n"
+  if course.moved_starts() is some(places) {
+    lines.add("Starting places, moved into each person's leg: {places_text(places)}\n")
+  }
+
   lines.add("Best with these: {names(trial)}\n{counts(trial)}\n")
   gain = difference(trial.delivered - recommended.delivered)
   lines.add("Held up {held_up(trial)}. Delivered {gain} without stations.\n")
