@@ -108,15 +108,30 @@ pub fn Chain.new(course: Course, lineup: [Person]) -> Chain {
       and worker.at == rules.starting_place(course, i)
   }
 
-  workers = List.filled_by(lineup.size, i => Worker {
+  // Nobody is moved from the plan's place if it's in their leg.
+  claim every i, place in course.starts {
+    if course.leg_start(i) <= place <= course.leg_end(i) { result.workers[i].at == place }
+  }
+
+  // The places that the report gives are the true ones.
+  claim if course.moved_starts() returns moved {
+    every i, place in moved else course.starts { result.workers[i].at == place }
+  }
+
+  Chain { course, workers: line_up(course, lineup) }
+}
+
+fn line_up(course: Course, lineup: [Person]) -> List<Worker> {
+  require course.suits(lineup.size)
+  claim every i in 1..result.size { result[i - 1].at <= result[i].at }
+
+  List.filled_by(lineup.size, i => Worker {
     person: lineup[i],
     speeds: lineup[i].starting_speeds(),
     at: course.starting_place(i),
     activity: :returning,
     buckets: 0,
   })
-
-  Chain { course, workers }
 }
 
 // A lineup's chain, after it has worked for `time`.

@@ -67,6 +67,17 @@ fn run_trial(course: Course, candidate: Candidate, time: Time) -> Trial {
   }
 }
 
+fn run_trials(course: Course, candidates: [Candidate], time: Time) -> List<Trial> {
+  claim result.size == candidates.size and every i, trial in result {
+    trial.candidate == candidates[i]
+      and trial.time == time
+      and course.suits(trial.candidate.lineup.size)
+      and trial.describes(run(course, trial.candidate.lineup, time))
+  }
+
+  cores.map(candidates, candidate => run_trial(course, candidate, time))
+}
+
 // The best that a set of stations can do. Its course is the plan's, with those stations.
 pub type Stationed { pub readonly course: Course, pub readonly trial: Trial }
   claim @course.suits(@trial.candidate.lineup.size)
@@ -89,7 +100,7 @@ fn try_stations(plan: Plan, stations: [Position], ranked: [Trial]) -> Stationed 
   claim result.is_best(plan, stations, ranked)
 
   course = Course { ..plan.course, stations }
-  trials = cores.map(ranked, trial => run_trial(course, trial.candidate, plan.time))
+  trials = run_trials(course, ranked.map(trial => trial.candidate), plan.time)
   best = trials.find_max_by(trial => trial.delivered) else panic("some lineup was tried")
   Stationed { course, trial: trials[best] }
 }
@@ -117,6 +128,13 @@ pub type Contest {
     trial.describes(run(@plan.course, trial.candidate.lineup, @plan.time))
   }
 
+  // Each of those runs began at the plan's starting places, with empty hands.
+  claim every trial in @trials {
+    every i, worker in Chain(@plan.course, trial.candidate.lineup).workers {
+      worker.buckets == 0 and worker.at == (@plan.course.starts.get(i) else 0)
+    }
+  }
+
   // Each set of stations has its best lineup, in the plan's order.
   claim @stationed.size == @plan.stations.size
     and every i in 0..@stationed.size { @stationed[i].is_best(@plan, @plan.stations[i], @trials) }
@@ -129,7 +147,7 @@ pub fn Contest.new(plan: Plan, candidates: [Candidate]) -> Contest {
   claim every candidate in candidates { result.trials.any(trial => trial.candidate == candidate) }
   claim every trial in result.trials { trial.time == plan.time }
 
-  trials = cores.map(candidates, candidate => run_trial(plan.course, candidate, plan.time))
+  trials = run_trials(plan.course, candidates, plan.time)
   ranked = trials.sorted_by(trial => trial.rank())
   stationed = plan.stations.map(stations => try_stations(plan, stations, ranked))
   Contest { plan, trials: ranked, stationed }

@@ -59,9 +59,7 @@ pub fn are_stations(places: [Position], length: Length, crew_size: Int) -> Bool 
 
 // Whether these places put everyone on the route, in order.
 pub fn are_starts(places: [Position], length: Length, crew_size: Int) -> Bool {
-  places.size == crew_size
-    and (places.all(at => at <= length))
-    and every i in 1..places.size { places[i - 1] <= places[i] }
+  places.size == crew_size and places.all(at => at <= length) and places.is_sorted()
 }
 
 pub fn Course.suits(self, crew_size: Int) -> Bool {
@@ -81,6 +79,9 @@ pub fn Course.starting_place(self, i: Size) -> Position {
 
 // Where everyone sets off, if the stations move anyone from a place that the plan gave them.
 pub fn Course.moved_starts(self) -> List<Position>? {
+  claim (result else @starts).size == @starts.size
+  claim every i, place in result else @starts { place == @starting_place(i) }
+
   places = List.filled_by(@starts.size, i => @starting_place(i))
   if places == @starts { none } else { places }
 }
