@@ -30,3 +30,13 @@ grep -qF '</svg>' bucket-chain.svg
 # The recommended lineup and the stations each have every period, and those add up to their runs.
 test "$(grep -c '^From ' out)" = 172800
 awk '/ filled = / { left = $4 } /^From / { left -= $3 } /^(Stations|Saved) / && left != 0 { exit 1 }' out
+
+# The most lineups for the longest time, from scattered places, two of which stations have to move.
+{
+  plan 200 24 6
+  echo 'stations: even'
+  echo 'start: 0 m, 0 m, 100 m, 100 m, 200 m, 200 m'
+} > scattered
+"$PROGRAM" scattered > out
+grep -qxF 'Starting places: 0 m, 0 m, 100 m, 100 m, 200 m, 200 m' out
+grep -qF 'leg: 0 m, 33.333 m, 100 m, 100 m, 166.666 m, 200 m' out
