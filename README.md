@@ -57,6 +57,7 @@ lineup: Ana, Ben                  # optional: orders of your own to try, from th
 
 change: 5 min, Ana, loaded 0.6 m/s, empty 1 m/s   # any number of these
 stations: 12 m                    # any number of these, each with a place for each pair, or `even`
+start: 0 m, 20 m                  # optional: where each person starts, from the source
 ```
 
 It always tries the order that you entered, your own lineups, slowest first, fastest first, and *most
@@ -146,6 +147,31 @@ each person a leg, and whoever reaches a station first waits there. Each line is
 that was tried, so it takes about as long again, and the best is reported. They're only a comparison,
 and never alter the recommendation or the table.
 
+## Where people start
+
+Everyone sets off from the source, unless a `start:` line scatters them. Add
+`start: 0 m, 10 m, 20 m, 30 m` to examples/stairs.txt and run it for 20 min, and the same handover points
+turn up:
+
+```text
+Ben to Dev   settled at 4.9 m by 5:27
+Dev to Ana   settled at 12.2 m by 4:48
+Ana to Cleo  settled at 17.9 m by 6:03
+```
+
+A plan can have one such line, anywhere, with one place for each person. The first place is for whoever
+is first in a lineup, and so on. Each is from 0 m to the route's length, and none is less than the one
+before, though people may share a place. Everyone starts with empty hands and walks back at once, and the
+first person has to reach the source before filling.
+
+The report's third line and the top of the picture list the places. The figures set off from them in each
+loop, and they leave no mark.
+
+Runs with stations begin at the same places, except that nobody is ever outside their own leg. Someone
+whose place is outside it starts at its nearer end. That comparison is then not quite like for like, so its
+lane says so, and its part of the report has a line such as
+`Starting places, moved into each person's leg: 0 m, 10 m, 17.8 m, 30 m`.
+
 ## The picture's labels
 
 With up to 14 people, 12 stretches and 6 changes, and names of up to 50 columns, no text prints over
@@ -184,6 +210,8 @@ and w. A Chinese character or an emoji is two columns.
 **Proved,** of the comparison:
 - Every lineup is the whole crew, once each. The order that you entered and your own lineups are among
   those tried.
+- Every lineup starts with empty hands at the plan's starting places, or else at the source. With
+  stations, someone starts elsewhere only if that place is outside their leg, and then at its nearer end.
 - Each lineup's counts are those of its own run, from the start, on the plan's course and for the plan's
   whole time.
 - No lineup that was tried delivered more than the recommended one. Of those that delivered as many,
@@ -205,7 +233,8 @@ are made from. They don't say that the program finishes, or that anyone walks as
 **Only tested:**
 - That people keep up their full speed, slow down on a slow stretch and start and end each job on time,
   and how long they're held up. Runs are compared with a separate model that takes one millisecond at a
-  time, with and without changes and stations, and with the balance points that theory predicts.
+  time, with and without changes, stations and starting places, and with the balance points that theory
+  predicts.
 - That a run is exactly the same up to a change as it would be without it, and that a `stations:` line
   leaves the rest of the report alone. Also where the periods start and end, and their hourly rates.
 - The formula for a burden, which the proof shares with the code. Also which other lineups are tried
@@ -219,6 +248,7 @@ are made from. They don't say that the program finishes, or that anyone walks as
   is read back from the SVG, measured by the rule above and followed through the whole loop. So is each
   stretch's bracket, each post and each change's line. Headings are compared with their lineups, and
   tags and changes with the key.
+- That the picture lists the starting places, and that its figures set off from them.
 
 **Checked as the program runs:** the ranges of the plan's numbers, and any arithmetic and indexes that
 the compiler couldn't prove safe.
