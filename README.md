@@ -191,7 +191,10 @@ and w. A Chinese character or an emoji is two columns.
 
 ## How sure it is
 
-**Proved,** for every plan and at every step of a run. A step is one or more milliseconds.
+The proofs start from the plan as it was read, and stop at the results that the report and the picture
+are made from. They don't say that the program finishes, or that anyone walks as fast as they could.
+
+**Proved,** of every run. The program works a run out in steps, each of one or more milliseconds.
 - Nobody passes anybody or leaves the route.
 - Nobody holds more than one bucket.
 - Buckets filled equal buckets emptied plus those being carried.
@@ -199,8 +202,8 @@ and w. A Chinese character or an emoji is two columns.
   delivered only when the last finishes pouring it at the far end. In between, it only changes hands
   when two neighbors at the same spot finish a handover. None of those jobs ends before its time.
 - Carriers only go forward and the empty-handed only go back, never faster than the speeds that they
-  have at that moment. Someone with a job stands still.
-- No change gives anyone its speeds before its time, and no step runs past one.
+  have at that moment. Someone who is filling, handing over or pouring stands still.
+- Nobody gets the speeds of a `change:` line before its time.
 - With stations, nobody leaves their own leg, and every handover is exactly at that pair's station.
 - Each handover is recorded once, with its giver and place and the time that its step ended. So is each
   pour, with its time.
@@ -210,25 +213,25 @@ and w. A Chinese character or an emoji is two columns.
 **Proved,** of the comparison:
 - Every lineup is the whole crew, once each. The order that you entered and your own lineups are among
   those tried.
-- Every lineup starts with empty hands at the plan's starting places, or else at the source. With
-  stations, someone starts elsewhere only if that place is outside their leg, and then at its nearer end.
-- Each lineup's counts are those of its own run, from the start, on the plan's course and for the plan's
+- Every lineup starts with empty hands at the places in the `start:` line, or at the source if there's no
+  such line. With stations, someone whose place is outside their leg starts at its nearer end instead.
+- Each lineup's counts are those of its own run, from the start, on the plan's route and for the plan's
   whole time.
 - No lineup that was tried delivered more than the recommended one. Of those that delivered as many,
   one that's judged to have settled is preferred, and then the one held up least.
 - Each `stations:` line is reported with the counts of a run with those stations, for the same time and
-  changes. No lineup that was tried delivers more with them, and of equals it's the first in the ranking.
+  changes. No lineup that was tried delivers more with them. Of equals, it's the one that ranks highest
+  without stations.
 - Each period's deliveries are the pours that ended after its start and by its end, and they add up to
   the run's.
 - The sorts for slowest first and most burdened first are in order, and equally burdened people stay
   slowest first.
 
-**Proved,** of the figures' labels: the rows that are chosen for them keep each clear of the others and
-of their poles, when the whole crew stands in one queue. Measuring them, and drawing them in those rows
-above figures that keep their distance, is only tested.
+With more than six people, an order that wasn't tried may deliver more, especially with stations.
 
-The proofs start from the plan as it was read, and stop at the results that the report and the picture
-are made from. They don't say that the program finishes, or that anyone walks as fast as they could.
+**Proved,** of the figures' labels: each is given a height at which it's clear of the other labels and
+their poles, when the whole crew stands in one queue. Measuring the labels, drawing them at those heights
+and keeping the figures apart are only tested.
 
 **Only tested:**
 - That people keep up their full speed, slow down on a slow stretch and start and end each job on time,
@@ -237,8 +240,9 @@ are made from. They don't say that the program finishes, or that anyone walks as
   predicts.
 - That a run is exactly the same up to a change as it would be without it, and that a `stations:` line
   leaves the rest of the report alone. Also where the periods start and end, and their hourly rates.
-- The formula for a burden, which the proof shares with the code. Also which other lineups are tried
-  (every order, or the swaps), the name that each is given, and that the first tried wins a full tie.
+- The formula for how burdened someone is, which the proof takes from the code. Also that any lineups
+  besides yours are tried (the named ones, and every order or the swaps), that each gets the right name,
+  and that the first tried wins a full tie.
 - That the plan is read as it was written, judging what has settled, and the wording of the report.
 - The picture. For generated plans, each mark and chart dot is compared with the run's handovers, by
   place, time and color. A script plays the saved file for one plan, and checks its figures, buckets,
