@@ -75,3 +75,47 @@ Each of these follows README.md and NOTES.md, but could mislead a class.
   about 4,400 generated plans that were called settled, a point soon moved by over a tenth of the route.
 - **A chart runs a little ahead of its clock.** With 40 min shown, the first handovers' dots are there at
   0:00. Beside a scattered crew they can pass for marks of starting places, which the ticket rules out.
+
+## 2027-01-08, a second look at the same code
+No new bug was found. The code hasn't changed, so the two bugs above are still open.
+
+### What was tried
+- 16 pictures in Chromium, each at 40 moments over three loops, with the text measured by the browser. One
+  had 14 people, 12 stretches, 6 changes and names of 50 wide letters. No text overlapped or left its lane,
+  and the counters always added up and matched the buckets in hand. They also did with a whole day shown,
+  at `--speed` 1 and 10000. With its animation removed, each of the 16 showed the end of its run.
+- The figures of 52 plans, every 50 ms for their first minutes, against a tick-by-tick model, in the lanes
+  without stations.
+- 1,200 generated plans, each rewritten in four ways that shouldn't matter: its lines reversed, a stretch
+  cut in two and overlaid with milder ones, a `start:` of all 0 m, and a change to the same speeds. No
+  lineup's deliveries or time held up moved.
+- 1,500 plans of two to four people, with and without a `start:` line. In the 674 where the same lineup was
+  recommended and settled both times, its points agreed within 0.4 m, on routes of up to 100 m.
+- Options at and past their limits, numbers such as `1,000 m`, `30,5 m` and `1 h 30 min`, which are refused,
+  and names that differ only by an accent or that read like a heading.
+- Saving onto a hard link to the plan, onto a plan read from standard input, from two runs at once, and
+  while being killed. The plan survived, and so did the old picture after a kill, though a hidden
+  `.saving~` file was left beside it.
+
+### For the owner to decide
+The first two use this crew: 30 m for 1 h, with handovers of 1 s. P1 to P12 carry at 0.6, 0.65 and so on up
+to 1.15 m/s, and all walk back at 1.5 m/s. They're entered with the odd numbers first.
+
+- **A queue is drawn far from where it is.** NOTES.md says that queuing figures stand "a little away from
+  their true spot", but twelve of them cover over a third of the route. At 2:43 in the fastest-first lane,
+  everyone is at 30 m. P12 is seen handing a bucket to P11 at about 19 m, and its mark lands at 30 m. With
+  a `start:` line that puts all twelve at 30 m, the first figure sets off from 18.7 m. A class could take
+  a bunch for a crew that has spread out. Should the picture show a queue's true spot, or say that it's
+  drawn wider than it is?
+- **The default picture plays jerkily with only a dozen people.** README.md advises lowering `--show` "with
+  dozens of people", for the file's size. This crew's picture is 9 MB, and played at 6 frames a second,
+  against 60 for examples/stairs.txt. With `--show 10` it played at 28. An hour of 24 people on 50 m played
+  at 2, and one of 100 people on 100 m took 100 s to open, and then 3 s a frame. That's headless Chromium on
+  four cores, so a desktop may do better. Should the default show less of a busy run?
+- **A late change can take the recommendation from a lineup that settles,** when lineups tie. Take 30 m for
+  10 min, with handovers of 0 s, `fill: 5 s` and `slow: s, 2 m to 8 m, 50%`. A has 1.4 m/s loaded and 2 m/s
+  empty, B 0.5 and 1.1, and C 1.1 and 1.1. The order B, A, C is recommended, "settled by 5:21". Now add
+  `change: 9 min, A, loaded 1.4 m/s, empty 2 m/s`, which alters no speed. Every row becomes "too few to
+  tell", and B, C, A is recommended, though it was "still moving". Both deliver 27, and this follows
+  NOTES.md. Such a change moved the recommendation in 37 of the 1,200 plans. When the last period is too
+  short to judge, should the one before it break the tie?
