@@ -1,13 +1,7 @@
 # Notes
 
 ## Open questions
-**What should happen when a starting place is outside that person's leg?** The ticket for `start:` has
-runs with stations begin at the same places, but rule 9 keeps everyone in their own leg. With
-`stations: 5 m, 11 m` and `start: 0 m, 15 m, 20 m`, both can't hold. Rule 9 is kept: in the runs with those
-stations, the second person starts at 11 m, the nearest point of their leg. That comparison is then not
-quite like for like, so its part of the report and its lane both say so. The other choices are to let
-people walk to their legs first, which loosens rule 9, or to refuse the plan, though no `start:` line can
-suit both `stations: 1 m, 2 m` and `stations: 8 m, 9 m`.
+None.
 
 ## Rules that must always hold
 1. Nobody passes anybody, and nobody leaves the route.
