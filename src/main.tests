@@ -1,6 +1,6 @@
 // These tests run the real main on a simulated machine.
 import server/scenarios { CommandResult, read_file, run_command, write_file }
-import ./samples { compared, crowded, scattered }
+import ./samples { classroom, compared, crowded, scattered }
 import ./viewer
 
 const stairs: [u8] = embed "../examples/stairs.txt"
@@ -364,5 +364,15 @@ test "only stations that move someone from their starting place say so" with sce
 
     write_file("plan", plan.replace("stations:", "#"))
     expect run_command("plan").stdout.cut_text("Saved").0 == report.cut_text("Stations at").0
+  })
+}
+
+test "more than six people are matched to their legs, and called the best of those tried"
+    with scenarios {
+  (name, lanes) = each(("seven", 1), ("seven_scattered", 3))
+  with_plan(classroom("{name}.plan"), () => {
+    expect run_command("plan") == CommandResult { stdout: classroom("{name}.report") }
+    svg = read_file("bucket-chain.svg") else panic("it was saved")
+    expect svg.count(">the best of those tried") == lanes and not svg.contains("the best lineup")
   })
 }
