@@ -1,4 +1,5 @@
-import ./plan { Course, Lineup, Stretch }
+import ./lineups
+import ./plan { Course, Lineup, Person, Stretch }
 import ./samples { meters, walker }
 
 fn contest_of(course: Course, time: Time, orders: [Lineup]) -> Contest {
@@ -70,4 +71,72 @@ test "of lineups that deliver as many with stations, the one that ranks first wi
     order => run(stationed.course, order, plan.time).emptied == stationed.trial.delivered
   )
   expect stationed.trial.candidate.lineup == [slow, fast]
+}
+
+// Each of these speeds divides 12 m into whole milliseconds, and each percentage divides 300, so
+// the model below is exact. Many of their sums tie.
+const round_speeds: List<Int> = [500, 600, 750, 1000, 1200, 1500, 2000, 3000]
+const round_percents: List<Int> = [10, 20, 25, 30, 50, 60, 75, 100]
+
+type Choice = Int where 0 <= it < 8
+type LegMeters = Int where 1 <= it <= 3
+type Meter = Int where 0 <= it < 24
+
+fn crew_of(speeds: [(Choice, Choice)]) -> Lineup {
+  List.filled_by(speeds.size, i => {
+    Person { name: "P{i}", loaded: round_speeds[speeds[i].0], empty: round_speeds[speeds[i].1] }
+  })
+}
+
+// Gives the longest leg that's left to the quickest person who's left, measuring meter by meter.
+fn matched_by_hand(crew: Lineup, course: Course) -> Lineup {
+  var lengths = List.filled(crew.size, 0)
+  for at in 0..course.length by meters(1) {
+    underfoot = course.stretches.filter(stretch => stretch.from <= at < stretch.to)
+    percent = underfoot.map(stretch => stretch.percent).min() else 100
+    lengths[course.stations.count(station => station <= at)] += 300 / percent
+  }
+
+  var waiting = crew.sorted_by(person => {
+    (-12_000_000 / person.loaded - 12_000_000 / person.empty, person.loaded, person.empty)
+  })
+
+  var lineup = copy crew
+  while waiting.pop() is some(quickest) {
+    longest = lengths.find_last_where(length => length == lengths.max()) else panic("one is left")
+    lineup[longest] = quickest
+    lengths[longest] = 0
+  }
+
+  lineup
+}
+
+type Stairs = List<(Meter, Meter, Choice)> where it.size <= 3
+
+test "a large crew's stations get the lineup that's matched to their legs, if it delivers more" (
+  speeds: [(Choice, Choice); 8],
+  legs: [LegMeters; 8],
+  stairs: Stairs,
+  is_seven: Bool,
+) {
+  crew = crew_of(speeds[..if is_seven { 7 } else { 8 }])
+  route = legs[..crew.size].sum()
+  stretches = stairs.map(((a, b, choice)) => {
+    (from, to) = (min(a % route, b % route), max(a % route, b % route) + 1)
+    Stretch { name: "stairs", from: meters(from), to: meters(to), percent: round_percents[choice] }
+  })
+
+  stations = List.filled_by(crew.size - 1, i => Position(meters(legs[..i + 1].sum())))
+  course = Course { length: meters(route), stretches, handover: 100 }
+  plan = Plan { course, crew, time: 180_000, stations: [stations] }
+  contest = Contest(plan, lineups.candidates(plan))
+
+  with_stations = Course { ..course, stations }
+  tried =
+    contest.trials.map(trial => trial.candidate.lineup) + [matched_by_hand(crew, with_stations)]
+  expect contest.stationed[0].trial.candidate.lineup
+    == tried.max_by(lineup => run(with_stations, lineup, plan.time).emptied)
+
+  without = Plan { ..plan, stations: [] }
+  expect contest.trials == Contest(without, lineups.candidates(without)).trials
 }
