@@ -10,7 +10,8 @@ None.
 4. A bucket is only filled at the source, only emptied at the far end, and only changes hands between
    two neighbors who stand at the same spot.
 5. The recommended lineup delivered the most among those tried, and all were tried with the same
-   people and changes for the same time. Runs with stations are only a comparison, and don't count.
+   people and changes for the same time. Runs with stations are only a comparison, and don't count: a
+   `stations:` line never alters the table or the recommendation.
 6. The picture shows the run that the report describes, with every mark at its true spot.
 7. With up to 14 people, 12 stretches and 6 changes, and names of up to 50 columns, no text in the
    picture prints over other text, or runs out of its lane or the picture, at any moment. README.md has
@@ -45,7 +46,8 @@ None.
 - `stations: even` rounds each place down to a millimeter. It's a mistake if that leaves someone no leg,
   which takes more people than the route has millimeters.
 - A `stations:` line is run with every lineup that was tried. Of those that deliver most with it, the
-  one that `--all` lists first is reported.
+  one that `--all` lists first is reported. A large crew's lineup that's matched to the legs comes after
+  all of those, and is only run with its own `stations:` line.
 - A crew of more than six tries only the orders that README.md lists, and the report says that it's
   not every order. One that wasn't tried may deliver more.
 - No plan is refused for being slow to run.

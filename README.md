@@ -147,6 +147,17 @@ each person a leg, and whoever reaches a station first waits there. Each line is
 that was tried, so it takes about as long again, and the best is reported. They're only a comparison,
 and never alter the recommendation or the table.
 
+With more than six people, each `stations:` line also gets one lineup that's matched to its legs:
+- The people are listed by 1 / loaded + 1 / empty at their starting speeds, largest first. Equals stay
+  slowest first.
+- The legs are listed shortest first, where a meter that's slowed to P% counts as 100 / P meters. Equals go
+  from the source.
+- Both are compared exactly. The first person gets the first leg listed, and so on.
+
+That lineup is reported only if it delivers more with those stations than every other that was tried. It
+isn't in the table, or counted in the first line. The report and the lane then say "best of those tried",
+whichever wins, because another order may still deliver more.
+
 ## Where people start
 
 Everyone sets off from the source, unless a `start:` line scatters them. Add

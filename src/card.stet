@@ -43,22 +43,22 @@ pub fn Card.new(trial: Trial, is_recommended: Bool) -> Card {
   )
 }
 
-pub fn Card.with_stations(stationed: Stationed) -> Card {
+pub fn Card.with_stations(stationed: Stationed, tried_every_order: Bool) -> Card {
   (course, trial) = (stationed.course, stationed.trial)
   places = ["at"] + listed(course.stations.map(at => distance_text(at)), ":")
+  best = if tried_every_order {
+    "the best lineup for these stations"
+  } else {
+    "the best of those tried"
+  }
+
   moved = if course.moved_starts() is none {
     ""
   } else {
     ", with starting places moved into each person's leg"
   }
 
-  Card.of(
-    :stationed,
-    places,
-    trial,
-    "the best lineup for these stations{moved}",
-    "held up {report.held_up(trial)}",
-  )
+  Card.of(:stationed, places, trial, best + moved, "held up {report.held_up(trial)}")
 }
 
 // The items with a comma after each, and `end` after the last.

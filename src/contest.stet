@@ -3,7 +3,7 @@ import cores
 import ./chain { Chain, run }
 import ./lineups { Candidate }
 import ./periods { Period }
-import ./plan { Course, Plan, Position, Time, is_whole_crew }
+import ./plan { Course, Lineup, Plan, Position, Time, is_whole_crew }
 import ./settling { Balance, Point }
 
 // How one lineup did. It leaves out the handovers, since hundreds of trials are kept at once.
@@ -78,29 +78,55 @@ fn run_trials(course: Course, candidates: [Candidate], time: Time) -> List<Trial
   cores.map(candidates, candidate => run_trial(course, candidate, time))
 }
 
-// The best that a set of stations can do. Its course is the plan's, with those stations.
+// The best that was tried with a set of stations. Its course is the plan's, with those stations.
 pub type Stationed { pub readonly course: Course, pub readonly trial: Trial }
   claim @course.suits(@trial.candidate.lineup.size)
   claim @trial.describes(run(@course, @trial.candidate.lineup, @trial.time))
 
-// Whether it's the run, with these stations, of the first of `ranked` to deliver most with them.
+// Whether it's the run of the lineup that delivers most with these stations. That's the first of
+// `ranked` to do so, unless a large crew delivers more when it's matched to the legs.
 spec fn Stationed.is_best(self, plan: Plan, stations: [Position], ranked: [Trial]) -> Bool {
   @course == (Course { ..plan.course, stations })
     and @trial.time == plan.time
     and ranked.all(other => @course.suits(other.candidate.lineup.size))
-    and any best in 0..ranked.size {
-      ranked[best].candidate == @trial.candidate and every i, other in ranked {
-        emptied = run(@course, other.candidate.lineup, plan.time).emptied
-        emptied < @trial.delivered or (emptied == @trial.delivered and i >= best)
-      }
+    and if lineups.tries_every_order(plan) {
+      @is_first_best_of(ranked)
+    } else {
+      matched = lineups.matched_to_legs(plan.crew, @course)
+      @course.suits(matched.size)
+        and @delivered_by(matched) <= @trial.delivered
+        and (@is_first_best_of(ranked) or (@trial.candidate.lineup == matched and @beats(ranked)))
     }
+}
+
+spec fn Stationed.delivered_by(self, lineup: Lineup) -> Int {
+  run(@course, lineup, @trial.time).emptied
+}
+
+spec fn Stationed.is_first_best_of(self, ranked: [Trial]) -> Bool {
+  any best in 0..ranked.size {
+    ranked[best].candidate == @trial.candidate and every i, other in ranked {
+      emptied = @delivered_by(other.candidate.lineup)
+      emptied < @trial.delivered or (emptied == @trial.delivered and i >= best)
+    }
+  }
+}
+
+spec fn Stationed.beats(self, ranked: [Trial]) -> Bool {
+  every other in ranked { @delivered_by(other.candidate.lineup) < @trial.delivered }
 }
 
 fn try_stations(plan: Plan, stations: [Position], ranked: [Trial]) -> Stationed {
   claim result.is_best(plan, stations, ranked)
 
   course = Course { ..plan.course, stations }
-  trials = run_trials(course, ranked.map(trial => trial.candidate), plan.time)
+  var candidates = ranked.map(trial => trial.candidate)
+  if not lineups.tries_every_order(plan) {
+    // It goes last, so that it loses any tie.
+    candidates.push(Candidate { lineup: lineups.matched_to_legs(plan.crew, course), ideas: [] })
+  }
+
+  trials = run_trials(course, candidates, plan.time)
   best = trials.find_max_by(trial => trial.delivered) else panic("some lineup was tried")
   Stationed { course, trial: trials[best] }
 }
@@ -122,6 +148,7 @@ pub type Contest {
 
   // Each lineup has the whole crew, once each.
   claim every trial in @trials { is_whole_crew(trial.candidate.lineup, @plan.crew) }
+  claim every best in @stationed { is_whole_crew(best.trial.candidate.lineup, @plan.crew) }
 
   // Each trial is its own lineup's run, on the plan's course.
   claim every trial in @trials {

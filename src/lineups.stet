@@ -1,7 +1,8 @@
 // Chooses which lineups to try.
 part proofs/lineups
 
-import ./plan { Lineup, Person, Plan, is_whole_crew }
+import ./legs
+import ./plan { Course, Lineup, Person, Plan, is_whole_crew }
 
 // Six people have 720 orders, and each person more multiplies that.
 const largest_crew_for_every_order = 6
@@ -100,6 +101,22 @@ fn by_burden(crew: [Person]) -> Lineup {
 // 1 / loaded - 1 / empty. The fractions are cross-multiplied, since floats would round a tie apart.
 fn is_more_burdened(a: Person, b: Person) -> Bool {
   (a.empty - a.loaded) * (b.loaded * b.empty) > (b.empty - b.loaded) * (a.loaded * a.empty)
+}
+
+// A lineup for the course's stations, in which the quicker someone is, the longer their leg.
+pub fn matched_to_legs(crew: [Person], course: Course) -> Lineup {
+  claim is_permutation(result, crew)
+
+  var people = by_speed(crew)
+  people.sort_with((a, b) => has_longer_round_trip(a, b))
+  places = legs.shortest_first(course)
+  placed = List.filled_by(people.size, i => (places[i], people[i]))
+  placed.sorted_by(each => each.0).map(each => each.1)
+}
+
+// A round trip takes 1 / loaded + 1 / empty, per unit of distance. It's cross-multiplied too.
+fn has_longer_round_trip(a: Person, b: Person) -> Bool {
+  (a.empty + a.loaded) * (b.loaded * b.empty) > (b.empty + b.loaded) * (a.loaded * a.empty)
 }
 
 fn every_order(people: [Person]) -> List<Lineup> {

@@ -11,6 +11,7 @@ import ./figure
 import ./film { Film }
 import ./labels { Flag }
 import ./layout { chart_height, chart_top, key_row_height, margin, pixels, text_width, width, x_of }
+import ./lineups
 import ./plan { Course, Lineup, Person, Plan }
 import ./quantity { speeds_text, time_text }
 import ./report
@@ -34,7 +35,7 @@ fn choose_lanes(contest: Contest) -> List<Lane> {
   }
 
   for stationed in contest.stationed {
-    card = Card.with_stations(stationed)
+    card = Card.with_stations(stationed, lineups.tries_every_order(contest.plan))
     lanes.push(Lane { course: stationed.course, lineup: stationed.trial.candidate.lineup, card })
   }
 

@@ -120,17 +120,22 @@ fn Stretch.is_underfoot(self, at: Position, direction: Direction) -> Bool {
   }
 }
 
-// How fast a person goes if nobody is in the way. Where stretches overlap, the slowest one counts.
-pub fn Course.stride(self, speeds: Speeds, at: Position, direction: Direction) -> Stride {
-  claim result <= 1000 * if direction is :forward { speeds.loaded } else { speeds.empty }
-
+// The share of their speed that people keep here. Where stretches overlap, the slowest one counts.
+pub fn Course.percent_kept(self, at: Position, direction: Direction) -> Percent {
   var percent: Percent = 100
   for stretch in @stretches {
     if stretch.is_underfoot(at, direction) { percent = min(percent, stretch.percent) }
   }
 
+  percent
+}
+
+// How fast a person goes if nobody is in the way.
+pub fn Course.stride(self, speeds: Speeds, at: Position, direction: Direction) -> Stride {
+  claim result <= 1000 * if direction is :forward { speeds.loaded } else { speeds.empty }
+
   speed = if direction is :forward { speeds.loaded } else { speeds.empty }
-  speed * percent * 10
+  speed * @percent_kept(at, direction) * 10
 }
 
 // The distance to the next place where the ground changes or the leg at i ends.

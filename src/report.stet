@@ -21,7 +21,7 @@ pub fn text(contest: Contest, lists_all: Bool) -> Text {
     sections.push(handover_points(best.points, lineup))
   }
 
-  sections.append(contest.stationed.map(stationed => stations_text(stationed, best)))
+  sections.append(contest.stationed.map(stationed => stations_text(stationed, contest)))
   sections.join("\n")
 }
 
@@ -118,15 +118,21 @@ fn point_text(point: Point) -> Text {
   }
 }
 
-fn stations_text(stationed: Stationed, recommended: Trial) -> Text {
+fn stations_text(stationed: Stationed, contest: Contest) -> Text {
   (course, trial) = (stationed.course, stationed.trial)
   var lines = "Stations at {places_text(course.stations)}\n"
   if course.moved_starts() is some(places) {
     lines.add("Starting places, moved into each person's leg: {places_text(places)}\n")
   }
 
-  lines.add("Best with these: {names(trial)}\n{counts(trial)}\n")
-  gain = difference(trial.delivered - recommended.delivered)
+  best = if lineups.tries_every_order(contest.plan) {
+    "Best with these"
+  } else {
+    "Best of those tried"
+  }
+
+  lines.add("{best}: {names(trial)}\n{counts(trial)}\n")
+  gain = difference(trial.delivered - contest.recommended().delivered)
   lines.add("Held up {held_up(trial)}. Delivered {gain} without stations.\n")
   if not course.changes.is_empty() {
     for period in trial.periods(course) { lines.add(deliveries(period)) }
