@@ -376,3 +376,9 @@ test "more than six people are matched to their legs, and called the best of tho
     expect svg.count(">the best of those tried") == lanes and not svg.contains("the best lineup")
   })
 }
+
+test "Arabic names are printed as they were entered" with scenarios {
+  with_plan(classroom("arabic.plan"), () => {
+    expect run_command("plan") == CommandResult { stdout: classroom("arabic.report") }
+  })
+}
