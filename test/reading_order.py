@@ -5,6 +5,7 @@ import html
 import json
 import os
 import pathlib
+import random
 import re
 import shutil
 import subprocess
@@ -28,8 +29,11 @@ function leftToRight(element) {
 }
 const all = (root, selector) => [...root.querySelectorAll(selector)];
 document.body.textContent = JSON.stringify(all(document, "section").map(section => ({
+  alone: Object.fromEntries(all(section, "p").map(name => [name.textContent, leftToRight(name)])),
+  texts: all(section, "text").map(text => ({ written: text.textContent, seen: leftToRight(text) })),
   lanes: all(section, ".lane").map(lane => ({
     heading: all(lane, ":scope > text[font-size='15']:not([text-anchor])").map(leftToRight).join(""),
+    figures: all(lane, ".worker").map(each => [each.transform.baseVal[0].matrix.e, all(each, "title")[0].textContent]),
   })),
 })));
 """
@@ -65,7 +69,40 @@ def check_known_headings():
     assert hebrew["lanes"][0]["heading"] == f"Recommended:{dan[::-1]},{ruth[::-1]},{gil[::-1]}"
 
 
+def draw_name(rng, i):
+    """Mixes both directions with digits and signs, which have none. Each i has words of its own."""
+    hebrew, arabic, adlam = chr(0x5D0 + i) + "\u05df", "\u0639" + chr(0x628 + i), "\U0001e900" + chr(0x1E922 + i)
+    arabic_digits = "".join(chr(0x660 + int(digit)) for digit in str(10 + i))
+    words = [hebrew, arabic, adlam, arabic_digits, f"({hebrew})", f"{arabic}!", f"Bé{i}", f"{i}", f"<{i}>", f"消{i}"]
+    return " ".join(rng.sample(words, rng.choice([1, 1, 2, 3, 7])))
+
+
+def check_view(view):
+    """Each name reads as it does in a paragraph of its own, and nothing around it is moved."""
+    alone = view["alone"]
+    for lane in view["lanes"]:
+        standing = ",".join(alone[name] for _, name in sorted(lane["figures"]))
+        assert lane["heading"].split(":")[-1] == standing, ascii(lane)
+
+    names = "|".join(re.escape(name) for name in sorted(alone, key=len, reverse=True))
+    for text in view["texts"]:
+        expected = re.sub(names, lambda name: alone[name[0]], text["written"])
+        assert text["seen"] == "".join(filter(str.isprintable, expected)).replace(" ", ""), ascii(text)
+
+
+def check_drawn_names():
+    rng, sections = random.Random(1), []
+    for size in [2, 3, 4, 7, 14] * 6:
+        *crew, stretch = names = [draw_name(rng, i) for i in range(size + 1)]
+        rest = f"slow: {stretch}, 12 m to 16 m, 50%\nchange: 30 s, {crew[0]}, loaded 1 m/s, empty 1 m/s\nstations: even"
+        paragraphs = "".join(f"<p dir=auto>{html.escape(name)}</p>" for name in names)
+        sections.append(picture(plan_for(crew) + rest) + paragraphs)
+    for view in look_at(sections):
+        check_view(view)
+
+
 if BROWSER is None:
     pathlib.Path(os.environ["SKIP_FILE"]).write_text("Chromium isn't installed")
     sys.exit()
 check_known_headings()
+check_drawn_names()
