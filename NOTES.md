@@ -72,7 +72,10 @@ None.
   name. Names that would look alike, such as two that differ by a doubled space, get tags too.
 - A label keeps one height for the whole run, the lowest at which it would be clear in a queue. A
   raised one is joined to its figure by a pole, which no other label covers.
-- A lane's heading gives everyone's whole name, in order. It breaks between names, never inside one.
+- A lane's heading gives everyone's whole name, from left to right as the figures stand. It breaks between
+  names, never inside one.
+- Everywhere in the picture, a person's or a stretch's name reads in the direction of its first letter, and
+  moves no text around it. The report prints names as they were entered, so a terminal may reorder them.
 - Colors repeat after ten people. With more than 14, figures and their labels are drawn smaller.
 - Each stretch has its whole name and percentage above a bracket from its start to its end. Those that
   would crowd each other go in rows, shortest stretch first, and the lane grows to hold them.

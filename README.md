@@ -188,7 +188,8 @@ lane says so, and its part of the report has a line such as
 With up to 14 people, 12 stretches and 6 changes, and names of up to 50 columns, no text prints over
 other text or runs out of its lane or the picture. Larger plans are still drawn, and may be crowded.
 
-- Each lane's heading gives its whole lineup, on as many lines as that takes.
+- Each lane's heading gives its whole lineup, on as many lines as that takes. The names go from left to
+  right as the figures stand, and each reads in its own direction, as Arabic and Hebrew need.
 - Each stretch is named above a bracket that runs from its start to its end.
 - Each figure carries its name, raised on a pole if it would be in the way in a queue. A name of more
   than about 12 letters becomes a tag, such as #3, and the key at the top says who that is.

@@ -72,7 +72,7 @@ fn Card.of(kind: Kind, lead: [Text], trial: Trial, note: Text, balance: Text) ->
   corner = max(text_width(delivered, heading_size), text_width(balance, note_size)) + corner_gap
 
   badge: List<Text> = if kind is :other { [] } else { [kind.badge] }
-  names = listed(trial.candidate.lineup.map(person => person.name), "")
+  names = listed(trial.candidate.lineup.map(person => layout.isolated(person.name)), "")
   parts: List<List<Text>> = if lead.is_empty() { [badge + names] } else { [badge + lead, names] }
   Card { kind, heading: wrap(parts, corner), note, delivered, balance }
 }

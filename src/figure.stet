@@ -47,7 +47,7 @@ fn label(flag: Flag, color: Str) -> Html {
   }
 
   """
-    {pole}<text x="{x}" y="{baseline(flag)}" text-anchor="{anchor}" font-size="{labels.font_size}" font-weight="700" fill="{color}" stroke="none">{flag.text}</text>
+    {pole}<text x="{x}" y="{baseline(flag)}" text-anchor="{anchor}" font-size="{labels.font_size}" font-weight="700" fill="{color}" stroke="none">{layout.isolated(flag.text)}</text>
     """
 }
 

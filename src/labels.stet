@@ -39,7 +39,8 @@ pub fn choose(crew: [Person]) -> Map<Person, Text> {
 
 // A person's whole name, after their tag if they have one.
 pub fn in_key(person: Person, label: Str) -> Text {
-  if label == person.name { label } else { "{label} {person.name}" }
+  name = layout.isolated(person.name)
+  if label == person.name { name } else { "{label} {name}" }
 }
 
 // A label on a pole that rises from its figure's head. `left` and `right` are measured from the

@@ -71,6 +71,15 @@ pub fn text_width(text: Str, font_size: Int) -> Int {
   (percents.sum() * font_size).ceil_div(100)
 }
 
+// No character before Hebrew's runs from right to left.
+const hebrew_start = '\u{590}'
+
+// A name as it goes into the picture's text. The invisible marks around it have a viewer give it
+// its own direction, and reorder nothing else with it. A plan's names can't hold such marks.
+pub fn isolated(name: Str) -> Text {
+  if name.chars.all(char => char < hebrew_start) { name } else { "\u{2068}{name}\u{2069}" }
+}
+
 // Rounds up to a whole pixel.
 pub fn whole(value: F64) -> Int { value.ceil().to_int() else panic("a length is finite") }
 

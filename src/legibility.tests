@@ -31,6 +31,7 @@ table Alphabet | letters: Str {
   narrow       | "i"
   wide         | "W"
   chinese      | "消防"
+  hebrew       | "\u{5d3}\u{5df} "
 }
 
 type Columns = Int where 1 <= it <= 50

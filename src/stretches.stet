@@ -27,7 +27,7 @@ pub type Sign {
 }
 
 fn Sign.new(course: Course, stretch: Stretch) -> Sign {
-  text = "{stretch.name} {stretch.percent}%"
+  text = "{layout.isolated(stretch.name)} {stretch.percent}%"
   width = F64(layout.text_width(text, font_size))
   (from, to) = (x_of(course, stretch.from), x_of(course, stretch.to))
   (anchor, x) = label_place(from, to, width)
@@ -76,7 +76,7 @@ pub fn draw(course: Course, signs: [Sign], headroom: Int) -> Html {
     foot = -headroom - sign.row * row_height
     top = foot - 6
     bands.push("""
-      <rect x="{left}" y="{top}" width="{pixels(to - from)}" height="{bottom - top}" fill="#f59e0b" opacity="0.45"><title>{stretch.name}: {distance_text(stretch.from)} to {distance_text(stretch.to)}</title></rect>
+      <rect x="{left}" y="{top}" width="{pixels(to - from)}" height="{bottom - top}" fill="#f59e0b" opacity="0.45"><title>{layout.isolated(stretch.name)}: {distance_text(stretch.from)} to {distance_text(stretch.to)}</title></rect>
       """)
     for edge in [stretch.from, stretch.to].filter(at => is_shared(course, at)) {
       seams.push("<path d=\"M{pixels(x_of(course, edge))} {top}V{bottom}\" stroke=\"#fff\"/>\n")

@@ -38,6 +38,9 @@ fn number(text: Str) -> F64 { text.to_float() else panic("{text} isn't a number"
 
 fn length(tag: Str, name: Str) -> F64 { number(attribute(tag, name) else "0") }
 
+// Leaves out the marks that isolate a name. test/reading_order.py checks what they do.
+fn visible(text: Str) -> Text { text.replace("\u{2068}", "").replace("\u{2069}", "") }
+
 // README.md's rule for the room that text takes.
 fn text_area(text: Str, x: F64, baseline: F64, size: F64, anchor: Str) -> Area {
   var width = 0.0
@@ -128,7 +131,7 @@ pub fn view(svg: Str) -> View {
       panels[panels.size - 1].shapes.push((kind, path_area(path, here.x, here.y)))
     } else if tag.starts_with("text ") {
       count = tags[i..].find_where(each => each.0 == "/text") else panic("a text is closed")
-      text = tags[i..i + count].map(each => each.1).join("").trim()
+      text = visible(tags[i..i + count].map(each => each.1).join("").trim())
 
       // A counter shows one row at a time, in the first one's place. Its last is the widest.
       if not here.is_counter or tags[i + count + 1].0 == "/g" {
