@@ -382,3 +382,10 @@ test "Arabic names are printed as they were entered" with scenarios {
     expect run_command("plan") == CommandResult { stdout: classroom("arabic.report") }
   })
 }
+
+test "a late change doesn't take the recommendation from a lineup that had settled" with scenarios {
+  name = each("late_change", "late_changes")
+  with_plan(classroom("{name}.plan"), () => {
+    expect run_command("plan --all") == CommandResult { stdout: classroom("{name}.report") }
+  })
+}

@@ -1,0 +1,25 @@
+3 people on 30 m for 10 min. Tried 6 lineups (every order).
+Each lineup is listed from the source to the far end.
+
+Lineup   Delivered  Held up  Handover points
+B, A, C         27       2%  too few to tell  most burdened first
+B, C, A         27       1%  too few to tell  slowest first
+C, B, A         26       3%  too few to tell
+A, B, C         25       3%  too few to tell  as entered
+A, C, B         18      31%  too few to tell  fastest first
+C, A, B         15      51%  too few to tell
+
+Recommended: B, A, C
+28 filled = 27 emptied + 1 being carried
+1 other lineup delivered as many.
+
+From 0:00: 24 delivered, 160 an hour
+B to A  settled at 3.9 m by 4:24
+A to C  settled at 17.9 m by 5:21
+
+From 9:00: 3 delivered, 180 an hour
+A changes to loaded 1.4 m/s, empty 2 m/s
+B to A  too few handovers to tell
+A to C  too few handovers to tell
+
+Saved the picture as bucket-chain.svg
