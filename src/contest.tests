@@ -1,6 +1,6 @@
 import ./lineups
 import ./plan { Course, Lineup, Person, Stretch }
-import ./samples { meters, walker }
+import ./samples { change, meters, walker }
 
 fn contest_of(course: Course, time: Time, orders: [Lineup]) -> Contest {
   plan = Plan { course, crew: orders[0], time }
@@ -139,4 +139,39 @@ test "a large crew's stations get the lineup that's matched to their legs, if it
 
   without = Plan { ..plan, stations: [] }
   expect contest.trials == Contest(without, lineups.candidates(without)).trials
+}
+
+// 1 if it settled in the last period, 2 if it did in the latest that can be judged, and
+// otherwise 3.
+fn group_by_hand(periods: [Period]) -> Int {
+  latest = periods.find_last_where(period => not period.points.has(:too_few)) else return 3
+  if periods[latest].points.any(point => point is :moving(_, _)) { return 3 }
+  if latest == periods.size - 1 { 1 } else { 2 }
+}
+
+// Changes are timed back from the run's end by the square of this, so that many are late.
+type Lateness = Int where 1 <= it <= 10
+type Tiring = List<(Lateness, Choice, Choice, Choice)> where it.size <= 4
+
+test "ties go by each lineup's latest period that can be judged, whenever the changes come" (
+  speeds: [(Choice, Choice); 4],
+  tiring: Tiring,
+  fill: Choice,
+) {
+  crew = crew_of(speeds)
+  changes = tiring.sorted_by(each => -each.0).map(((lateness, who, loaded, empty)) => {
+    time = 120_000 - 1000 * lateness * lateness
+    change(time, crew[who % 4], round_speeds[loaded], round_speeds[empty])
+  })
+
+  course = Course { length: meters(5), fill: 200 * fill, changes }
+  plan = Plan { course, crew, time: 120_000 }
+  candidates = lineups.candidates(plan)
+  ranks = List.filled_by(candidates.size, i => {
+    chain = run(course, candidates[i].lineup, plan.time)
+    (-chain.emptied, group_by_hand(periods.split(chain)), chain.held_up, i)
+  })
+
+  expect Contest(plan, candidates).trials.filter_map(trial => candidates.find(trial.candidate))
+    == ranks.sorted().map(rank => rank.3)
 }
