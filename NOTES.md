@@ -55,8 +55,9 @@ None.
 - Slowest first goes by loaded speed, then by empty speed, and then by the order of entry.
 - Most burdened first goes by 1 / loaded - 1 / empty, compared exactly. People who are equally
   burdened keep their slowest-first order.
-- Of lineups that delivered as many, one that settled is recommended, then the one held up least, and
-  then the first tried.
+- Lineups that delivered as many are ranked in three groups: those that settled in the last period, then
+  those that are "too few to tell" there but settled in their latest period in which no pair had too few
+  handovers, and then the rest. Within a group, the one held up least goes first, and then the first tried.
 - A handover point has settled if that pair's latest handovers lie within 5% of one person's average
   share of the route. That's the last quarter of them, but at least five, and at least as many as
   there are people. "Still moving" covers both a point that swings forever and one that needs more

@@ -140,7 +140,7 @@ Saved the picture as bucket-chain.svg
 A **change** gives someone new speeds from that moment, in every run. Its time is a whole number of
 seconds, above 0 and before the run's end, and one person can't change twice at one time. The changes
 cut the run into periods. The recommendation goes by the whole time, and "settled" in the table by the
-last period.
+last period. If that's too short to tell, a tie goes by each lineup's latest period that could be judged.
 
 **Stations** are strictly rising and strictly inside the route, and `even` divides it equally. They give
 each person a leg, and whoever reaches a station first waits there. Each line is run with every lineup

@@ -15,6 +15,7 @@ pub type Trial {
   pub readonly carried: Int,
   pub readonly held_up: Int,
   pub readonly points: List<Point>,  // in the last period
+  settled_when_last_judged: Bool,
 }
   claim @filled == @delivered + @carried
   claim 0 <= @carried <= @candidate.lineup.size
@@ -29,9 +30,12 @@ pub fn Trial.periods(self, course: Course) -> List<Period> {
   periods.split(run(course, @candidate.lineup, @time))
 }
 
-// Lower is better. Among lineups that delivered as many, one that settles goes first, and then the
-// one whose people get in each other's way least.
-fn Trial.rank(self) -> (Int, Bool, Int) { (-@delivered, @balance() is not :settled(_), @held_up) }
+// Lower is better. Among lineups that delivered as many, one that ends up settled goes first, then
+// one that had settled when there was last enough to tell, and then the one whose people get in
+// each other's way least.
+fn Trial.rank(self) -> (Int, Bool, Bool, Int) {
+  (-@delivered, @balance() is not :settled(_), not @settled_when_last_judged, @held_up)
+}
 
 // Whether every number in this trial is the one that the chain ended with.
 pub spec fn Trial.describes(self, chain: Chain) -> Bool {
@@ -40,14 +44,16 @@ pub spec fn Trial.describes(self, chain: Chain) -> Bool {
     and @delivered == chain.emptied
     and @held_up == chain.held_up
     and @points == settling.points(chain)
+    and @settled_when_last_judged == settling.settled_when_last_judged(chain)
 }
 
-spec fn Trial.has_settled(self) -> Bool {
-  @points.size > 0 and @points.all(point => point is :settled(_, _))
+spec fn Trial.tie_group(self) -> Int {
+  if settling.are_settled(@points) { 1 } else if @settled_when_last_judged { 2 } else { 3 }
 }
 
 spec fn Trial.wins_tie_with(self, other: Trial) -> Bool {
-  if @has_settled() == other.has_settled() { @held_up < other.held_up } else { @has_settled() }
+  @tie_group() < other.tie_group()
+    or (@tie_group() == other.tie_group() and @held_up < other.held_up)
 }
 
 fn run_trial(course: Course, candidate: Candidate, time: Time) -> Trial {
@@ -64,6 +70,7 @@ fn run_trial(course: Course, candidate: Candidate, time: Time) -> Trial {
     carried: chain.carried(),
     held_up: chain.held_up,
     points: settling.points(chain),
+    settled_when_last_judged: settling.settled_when_last_judged(chain),
   }
 }
 

@@ -39,6 +39,7 @@ fn trial_with(delivered: Int, point: Point, held_up: Int = 0) -> Trial {
     carried: 0,
     held_up,
     points: [point],
+    settled_when_last_judged: point is :settled(_, _),
   }
 }
 
@@ -50,6 +51,13 @@ test "settling breaks a tie, but never outweighs a bucket" {
 test "being held up less breaks a tie, but never outweighs settling" {
   expect trial_with(7, :settled(5, 0), 10).rank() < trial_with(7, :settled(5, 0), 20).rank()
   expect trial_with(7, :settled(5, 0), 20).rank() < trial_with(7, :moving(0, 9), 10).rank()
+}
+
+test "having settled earlier ranks below being settled, and above the rest" {
+  earlier = Trial { ..trial_with(7, :too_few, 10), settled_when_last_judged: true }
+  expect trial_with(7, :settled(5, 0), 20).rank() < earlier.rank()
+  expect earlier.rank() < trial_with(7, each(:too_few, :moving(0, 9))).rank()
+  expect trial_with(8, :moving(0, 9), 20).rank() < earlier.rank()
 }
 
 test "when nothing tells them apart, the first candidate stays first" {

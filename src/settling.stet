@@ -17,8 +17,38 @@ pub type Point =
 pub type Balance = alone | too_short | settled(since: Time) | unsettled
 
 // The points of a run's last period, which is all of it if nobody changes.
-pub fn points(chain: Chain) -> List<Point> {
-  points_between(chain, chain.course.changes.last()?.time else 0, chain.now)
+pub fn points(chain: Chain) -> List<Point> { points_after(chain, chain.course.changes.size) }
+
+// The points of the period that follows this many changes. Between two changes at one time, every
+// pair has too few handovers.
+fn points_after(chain: Chain, count: Size) -> List<Point> {
+  changes = chain.course.changes
+  points_between(
+    chain,
+    changes.get(count - 1)?.time else 0,
+    changes.get(count)?.time else chain.now,
+  )
+}
+
+pub spec fn are_settled(points: [Point]) -> Bool {
+  points.size > 0 and points.all(point => point is :settled(_, _))
+}
+
+// Whether the lineup settled in its latest period in which no pair had too few handovers.
+pub fn settled_when_last_judged(chain: Chain) -> Bool {
+  claim result == any count in 0..=chain.course.changes.size {
+    are_settled(points_after(chain, count))
+      and every later in count + 1..=chain.course.changes.size {
+        points_after(chain, later).has(:too_few)
+      }
+  }
+
+  for count in reverse 0..chain.course.changes.size + 1 {
+    verdict = balance(points_after(chain, count))
+    if verdict is not :too_short { return verdict is :settled(_) }
+  }
+
+  false
 }
 
 // One point for each pair of neighbors, in order from the source. Only the handovers that end after
@@ -26,6 +56,10 @@ pub fn points(chain: Chain) -> List<Point> {
 pub fn points_between(chain: Chain, from: Time, to: Time) -> List<Point> {
   first = chain.handovers.partition_point(handover => handover.time <= from)
   end = chain.handovers.partition_point(handover => handover.time <= to)
+
+  // This only saves time, since a run can have thousands of such periods.
+  if end - first < fewest_to_judge { return List.filled(chain.workers.size - 1, Point.too_few) }
+
   tolerance = chain.course.length * tolerance_percent / 100 / chain.workers.size
   var by_pair = List.filled(chain.workers.size - 1, List<Handover>())
   for handover in chain.handovers[first..end] { by_pair[handover.giver].push(handover) }
@@ -58,8 +92,8 @@ fn judge(handovers: [Handover], crew_size: Int, tolerance: Int) -> Point {
 }
 
 pub fn balance(points: [Point]) -> Balance {
-  claim (result is :settled(_))
-    == (points.size > 0 and points.all(point => point is :settled(_, _)))
+  claim (result is :settled(_)) == are_settled(points)
+  claim (result is :too_short) == points.has(:too_few)
 
   if points.is_empty() { return :alone }
   if points.any(point => point is :too_few) { return :too_short }
