@@ -389,3 +389,15 @@ test "a late change doesn't take the recommendation from a lineup that had settl
     expect run_command("plan --all") == CommandResult { stdout: classroom("{name}.report") }
   })
 }
+
+test "a crew that starts at one spot is drawn over 11 m, and the picture says why" with scenarios {
+  with_plan(classroom("queue.plan"), () => {
+    expect run_command("plan --show 1") == CommandResult { stdout: classroom("queue.report") }
+    view = viewer.view(read_file("bucket-chain.svg") else panic("it was saved"))
+
+    // The route runs from 120 to 880.
+    figures = view.lanes[0].labels.filter(label => label.figure is not none)
+    expect (figures[0].moves[0].1, figures[11].moves[0].1) == (594.0, 880.0)
+    expect view.header.labels.any(label => label.text.contains("drawn side by side"))
+  })
+}
