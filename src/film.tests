@@ -54,6 +54,13 @@ test "a large crew's figures stay in order, and on the route" {
   }
 }
 
+test "a queue covers as much of the route as README.md says, and never half" {
+  (size, percent) = each((2, 3), (4, 10), (12, 38), (14, 44), (15, 47), (1000, 50))
+  actors = record(Course { length: meters(30) }, List.filled(size, walker(500, 500)), 1).actors
+  share = (actors[size - 1].x.at(0) - actors[0].x.at(0)) / route_width
+  expect (100.0 * share).round() == F64(percent) and share < 0.5
+}
+
 test "a figure's legs only move while it walks" {
   film = record(Course { length: meters(10), fill: 2000, pour: 3000 }, [walker(1000, 2000)], 21_000)
   expect film.actors[0].is_walking.keys

@@ -262,6 +262,12 @@ test "the longest list of starting places can be read, and so can the note that 
   drawn.expect_all_text_clear()
 }
 
+test "the text at the top of every picture explains queues" (sketch: Sketch) {
+  expect draw(sketch.plan()).view.header.labels.any(label => {
+    label.text == "People at one spot are drawn side by side. Marks show the true spots."
+  })
+}
+
 // Where each figure is as the loop begins.
 fn first_places(lane: Panel) -> List<F64> {
   lane.labels.filter(is_on_figure).map(label => label.moves[0].1)
