@@ -183,6 +183,16 @@ whose place is outside it starts at its nearer end. That comparison is then not 
 lane says so, and its part of the report has a line such as
 `Starting places, moved into each person's leg: 0 m, 10 m, 17.8 m, 30 m`.
 
+## Where figures are drawn
+
+People take up no room on the route, but their figures do. Those at one spot are drawn side by side, and the
+marks show the true spots, as the top of every picture says.
+
+**A queue can cover almost half of the route,** so it can look like a crew that has spread out. A figure is
+3.4% of the route wide, or less with more than 14 people. From the first figure's middle to the last's, a
+queue of 4 covers 10%, one of 12 covers 38% and one of 14 covers 44%. Twelve people at the end of a 30 m
+route are drawn from 18.7 m to 30 m.
+
 ## The picture's labels
 
 With up to 14 people, 12 stretches and 6 changes, and names of up to 50 columns, no text prints over

@@ -106,6 +106,7 @@ fn caption_lines(contest: Contest, playback: Playback) -> List<Text> {
     {report.summary(contest)} {part} at {playback.speed}× speed.
     {starts}Each handover leaves a mark in the giver's color.
     Time runs down each chart, so a straight line is a point that has settled.
+    People at one spot are drawn side by side. Marks show the true spots.
     """
   wrapping
     .at_spaces(caption, F64(width - 2 * margin), word => F64(text_width(word, caption_size)))
