@@ -8,7 +8,7 @@ import ./picture
 import ./plan { Course, Percent, Person, Plan, Position, Speed, Stretch }
 import ./plan_file
 import ./quantity { clock_text, distance_text, speeds_text }
-import ./samples { change, compared, crowded, meters, scattered }
+import ./samples { change, classroom, compared, crowded, meters, scattered }
 import ./viewer { Area, Label, Panel, View }
 
 // A picture, and the contest that it should show.
@@ -284,6 +284,24 @@ test "in every lane, the figures set off from their starting places" {
   lanes = draw(plan_file.parse(scattered("{name}.plan"))).view.lanes
   expect not lanes.is_empty()
   for lane in lanes { expect first_places(lane) == places }
+}
+
+fn warns_of_short_legs(lane: Panel) -> Bool {
+  lane.labels.any(label => label.text == "short legs can push figures past their posts")
+}
+
+test "someone whose leg has room stays between their posts, after three legs that don't" {
+  lane = draw(plan_file.parse(classroom("short_legs.plan"))).view.lanes[2]
+  eli = lane.labels.first_where(label => label.figure == "Eli") else panic("he's in the crew")
+  for (_, x) in eli.moves { expect 522.8 < x < 553.2 }
+  expect warns_of_short_legs(lane)
+}
+
+// Cleo's leg ends at 165.6.
+test "standing apart on the route comes before standing between posts" {
+  lane = draw(plan_file.parse(classroom("short_first_legs.plan"))).view.lanes[2]
+  expect first_places(lane) == [120.0, 146.0, 172.0, 198.0]
+  expect warns_of_short_legs(lane)
 }
 
 fn is_change(label: Label) -> Bool { label.text.starts_with("change ") }

@@ -401,3 +401,10 @@ test "a crew that starts at one spot is drawn over 11 m, and the picture says wh
     expect view.header.labels.any(label => label.text.contains("drawn side by side"))
   })
 }
+
+test "the reports of plans with short legs" with scenarios {
+  name = each("short_legs", "short_first_legs")
+  with_plan(classroom("{name}.plan"), () => {
+    expect run_command("plan") == CommandResult { stdout: classroom("{name}.report") }
+  })
+}
