@@ -1,4 +1,4 @@
-import ./plan { Stretch }
+import ./plan { Position, Stretch }
 import ./samples { meters, walker }
 
 // These two play a track as a browser does.
@@ -74,5 +74,51 @@ test "a figure keeps to its side of a post, and stands still there while it wait
   for time in 0..=60_000 by 100 {
     expect film.actors[0].x.at(time) <= 487.06 and film.actors[1].x.at(time) >= 512.94
     if time <= 8000 { expect film.actors[1].x.at(time) <= 513.06 }
+  }
+}
+
+// Whether a figure can stand in each of these ranges, in order and `gap` apart.
+fn can_stand(ranges: [(Int, Int)], gap: Int) -> Bool {
+  every j in 0..ranges.size {
+    every i in 0..j { ranges[i].0 + (j - i) * gap <= ranges[j].1 }
+  }
+}
+
+// Legs are in pixels, of which the route has 760. They're often just over or under a figure wide.
+const leg_widths: List<Int> = [1, 4, 13, 19, 20, 25, 26, 27, 39]
+
+type Width = Int where 0 <= it < 9
+type Widths = List<Width> where 1 <= it.size <= 19
+type Millimeters = Int where 2 <= it <= 30
+
+// The ranges are in pixels times the crew's size, so that they're exact.
+test "everyone whose leg has room stays in it, if the crew can then stand apart on the route" (
+  widths: Widths,
+  long_leg: u8,
+  pixel: Millimeters,
+) {
+  var legs = widths.map(width => leg_widths[width])
+  size = legs.size + 1
+  legs.insert(Int(long_leg) % size, 760 - legs.sum())
+  gap = min(26 * size, 380)
+  var ranges = List.filled(size, (0, 760 * size))
+  for i, leg in legs {
+    var tighter = copy ranges
+    tighter[i] = (legs[..i].sum() * size, legs[..i + 1].sum() * size)
+    if leg * size >= gap and can_stand(tighter, gap) { ranges = tighter }
+  }
+
+  unit = meters(pixel) / 1000
+  stations = List.filled_by(size - 1, i => Position(legs[..i + 1].sum() * unit))
+  course = Course { length: 760 * unit, stations, handover: 100 }
+  film = record(course, List.filled(size, walker(2000, 3000)), 20_000)
+  expect film.emptied.last() > 0
+  for i, actor in film.actors {
+    for (time, x) in actor.x.keys {
+      expect F64(ranges[i].0) - 0.001 <= (x - 120.0) * F64(size) <= F64(ranges[i].1) + 0.001
+      if i > 0 {
+        expect x - film.actors[i - 1].x.at(time) >= F64(gap) / F64(size) - 0.06
+      }
+    }
   }
 }

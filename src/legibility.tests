@@ -304,6 +304,18 @@ test "standing apart on the route comes before standing between posts" {
   expect warns_of_short_legs(lane)
 }
 
+test "just the lanes with a leg that's narrower than a figure warn of it" (sketch: Sketch) {
+  drawn = draw(sketch.plan())
+  length = drawn.contest.plan.course.length
+  var expected = drawn.contest.highlights().map(_ => false)
+  for stations in drawn.contest.plan.stations {
+    ends = [Position(0)] + stations + [Position(length)]
+    expected.push(any i in 1..ends.size { 760 * (ends[i] - ends[i - 1]) < 26 * length })
+  }
+
+  expect drawn.view.lanes.map(warns_of_short_legs) == expected
+}
+
 fn is_change(label: Label) -> Bool { label.text.starts_with("change ") }
 
 // The key has every change. Each that's shown has a line across every chart, at its time, and a
