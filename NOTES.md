@@ -80,7 +80,9 @@ None.
 - Colors repeat after ten people. With more than 14, figures and their labels are drawn smaller.
 - Each stretch has its whole name and percentage above a bracket from its start to its end. Those that
   would crowd each other go in rows, shortest stretch first, and the lane grows to hold them.
-- Someone at a station is drawn on their own side of its post, if their leg has room.
+- A figure that's kept between its posts is drawn wholly on its own side of each, or as nearly as the crew
+  has room for. If either of two figures could be kept there but not both, it's the one nearer the source.
+  One that can't be kept doesn't free the others.
 - A lane with stations is headed by their places and its lineup. Its corner doesn't say "settled", since
   its handover points can't move.
 - Changes are numbered by time, and then in the plan's order. Each one's line is labeled with its number

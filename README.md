@@ -193,6 +193,10 @@ marks show the true spots, as the top of every picture says.
 queue of 4 covers 10%, one of 12 covers 38% and one of 14 covers 44%. Twelve people at the end of a 30 m
 route are drawn from 18.7 m to 30 m.
 
+With stations, the middle of each figure whose leg is at least a figure wide stays between its posts, whenever
+the whole crew can then still stand apart, in order, on the route. Otherwise, standing apart on the route comes
+first. Any lane with a narrower leg says "short legs can push figures past their posts".
+
 ## The picture's labels
 
 With up to 14 people, 12 stretches and 6 changes, and names of up to 50 columns, no text prints over

@@ -2,6 +2,7 @@
 import markup
 import ./contest { Stationed, Trial }
 import ./layout { margin, text_left, text_right, text_width, width }
+import ./posts
 import ./quantity { distance_text, time_text }
 import ./report
 
@@ -10,7 +11,7 @@ const note_size = 12
 const first_baseline = 24
 const line_height = 20
 
-// How far a note's baseline is below that of the heading above it.
+// How far a note's baseline is below that of the heading or the note above it.
 const note_drop = 17
 
 // The results are beside this many of the heading's lines, which stop short of them by the gap.
@@ -27,7 +28,7 @@ table Kind    | badge: Str      | badge_color: Str | border: Str {
 pub type Card {
   kind: Kind,
   heading: List<Text>,  // its lines
-  note: Text,
+  notes: List<Text>,    // a line each
   delivered: Text,
   balance: Text,
 }
@@ -38,7 +39,7 @@ pub fn Card.new(trial: Trial, is_recommended: Bool) -> Card {
     if is_recommended { :recommended } else { :other },
     [],
     trial,
-    report.ideas(trial),
+    [report.ideas(trial)],
     balance,
   )
 }
@@ -58,7 +59,9 @@ pub fn Card.with_stations(stationed: Stationed, tried_every_order: Bool) -> Card
     ", with starting places moved into each person's leg"
   }
 
-  Card.of(:stationed, places, trial, best + moved, "held up {report.held_up(trial)}")
+  var notes: List<Text> = [best + moved]
+  if posts.has_short_leg(course) { notes.push("short legs can push figures past their posts") }
+  Card.of(:stationed, places, trial, notes, "held up {report.held_up(trial)}")
 }
 
 // The items with a comma after each, and `end` after the last.
@@ -67,14 +70,14 @@ fn listed(items: [Text], end: Str) -> List<Text> {
 }
 
 // `lead` follows the badge. If there is one, the lineup starts on a new line.
-fn Card.of(kind: Kind, lead: [Text], trial: Trial, note: Text, balance: Text) -> Card {
+fn Card.of(kind: Kind, lead: [Text], trial: Trial, notes: [Text], balance: Text) -> Card {
   delivered = "{trial.delivered} delivered in {time_text(trial.time)}"
   corner = max(text_width(delivered, heading_size), text_width(balance, note_size)) + corner_gap
 
   badge: List<Text> = if kind is :other { [] } else { [kind.badge] }
   names = listed(trial.candidate.lineup.map(person => layout.isolated(person.name)), "")
   parts: List<List<Text>> = if lead.is_empty() { [badge + names] } else { [badge + lead, names] }
-  Card { kind, heading: wrap(parts, corner), note, delivered, balance }
+  Card { kind, heading: wrap(parts, corner), notes, delivered, balance }
 }
 
 // Each part starts a line, and no piece is split. One that's too wide to go beside the corner goes
@@ -101,10 +104,12 @@ fn has_room(line: [Text], is_beside_corner: Bool, piece: Text, corner: Int) -> B
   if is_beside_corner { spare >= corner } else { spare >= 0 or line.is_empty() }
 }
 
-// The baseline of its lowest text.
-pub fn Card.last_baseline(self) -> Int {
-  first_baseline + (@heading.size - 1) * line_height + note_drop
+fn Card.note_baseline(self, i: Int) -> Int {
+  first_baseline + (@heading.size - 1) * line_height + (i + 1) * note_drop
 }
+
+// The baseline of its lowest text.
+pub fn Card.last_baseline(self) -> Int { @note_baseline(@notes.size - 1) }
 
 pub fn Card.draw(self, height: Int) -> Html {
   var lines = List<Html>()
@@ -122,10 +127,15 @@ pub fn Card.draw(self, height: Int) -> Html {
       """)
   }
 
+  for i, note in @notes {
+    lines.push("""
+      <text x="{text_left}" y="{@note_baseline(i)}" font-size="{note_size}" fill="#64748b">{note}</text>
+      """)
+  }
+
   """
     <rect x="{margin}" width="{width - 2 * margin}" height="{height}" rx="10" fill="#fff" stroke="{@kind.border}" stroke-width="1.5"/>
     {lines}
-    <text x="{text_left}" y="{@last_baseline()}" font-size="{note_size}" fill="#64748b">{@note}</text>
     <text x="{text_right}" y="{first_baseline}" text-anchor="end" font-size="{heading_size}" font-weight="700">{@delivered}</text>
     <text x="{text_right}" y="{first_baseline + note_drop}" text-anchor="end" font-size="{note_size}" fill="#64748b">{@balance}</text>
     """

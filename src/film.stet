@@ -1,7 +1,8 @@
 // Records a run as tracks that an animation can play.
 import ./chain { Chain, Handover }
-import ./layout { figure_width, route_left, route_width }
+import ./layout { route_left, route_width }
 import ./plan { Course, Person, Time }
+import ./posts { Room }
 import ./track { Glide, Steps }
 
 pub data Actor {
@@ -21,7 +22,8 @@ pub data Film {
 
 pub fn record(course: Course, lineup: [Person], end: Time) -> Film {
   var chain = Chain(course, lineup)
-  start = figure_places(chain)
+  rooms = posts.rooms(course)
+  start = figure_places(chain, rooms)
   var film = Film {
     actors: List.filled_by(lineup.size, i => Actor { person: lineup[i], x: Glide(start[i]) }),
   }
@@ -29,7 +31,7 @@ pub fn record(course: Course, lineup: [Person], end: Time) -> Film {
   while chain.now < end {
     (then, were_at) = (chain.now, chain.workers.map(worker => worker.at))
     chain.step(end)
-    places = figure_places(chain)
+    places = figure_places(chain, rooms)
     for i, worker in chain.workers {
       edit actor = film.actors[i]
       actor.x.move_to(chain.now, places[i])
@@ -49,10 +51,12 @@ pub fn record(course: Course, lineup: [Person], end: Time) -> Film {
 
 // People who meet are at one point of the route, so their figures are moved apart, to stand on
 // either side of it. A crowd at either end has to stay clear of the tap and the tank.
-fn figure_places(chain: Chain) -> List<F64> {
-  gap = figure_width * layout.figure_scale(chain.workers.size)
+fn figure_places(chain: Chain, rooms: [Room]) -> List<F64> {
+  gap = layout.figure_gap(chain.workers.size)
   places = List.filled_by(chain.workers.size, i => place_in_leg(chain, i, gap))
-  layout.spread(places, gap, route_left, route_left + route_width)
+  var apart = layout.spread(places, gap, route_left, route_left + route_width)
+  for i, room in rooms { apart[i] = room.nearest(apart[i]) }
+  apart
 }
 
 // Someone who waits at a station stands on their own side of its post, where they'll hand over.
@@ -60,7 +64,7 @@ fn place_in_leg(chain: Chain, i: Size, gap: F64) -> F64 {
   course = chain.course
   x = layout.x_of(course, chain.workers[i].at)
   if course.stations.is_empty() { return x }
-  (start, end) = (layout.x_of(course, course.leg_start(i)), layout.x_of(course, course.leg_end(i)))
+  Room { left: start, right: end } = posts.leg(course, i)
   if end - start <= gap { return (start + end) / 2.0 }
   behind = if i > 0 { max(x, start + gap / 2.0) } else { x }
   if i < course.stations.size { min(behind, end - gap / 2.0) } else { behind }

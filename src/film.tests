@@ -1,3 +1,4 @@
+import ./layout { figure_width }
 import ./plan { Position, Stretch }
 import ./samples { meters, walker }
 

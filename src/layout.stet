@@ -40,6 +40,9 @@ pub fn figure_scale(crew_size: Int) -> F64 {
   min(1.0, route_width / 2.0 / figure_width / F64(crew_size))
 }
 
+// The room that each figure of a crew needs.
+pub fn figure_gap(crew_size: Int) -> F64 { figure_width * figure_scale(crew_size) }
+
 // Moves places that are in order at least `gap` apart, between `start` and `end`. Each is the
 // average of pushing the crowd one way and pushing it the other.
 pub fn spread(places: [F64], gap: F64, start: F64, end: F64) -> List<F64> {
