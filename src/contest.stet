@@ -33,8 +33,14 @@ pub fn Trial.periods(self, course: Course) -> List<Period> {
 // Lower is better. Among lineups that delivered as many, one that ends up settled goes first, then
 // one that had settled when there was last enough to tell, and then the one whose people get in
 // each other's way least.
-fn Trial.rank(self) -> (Int, Bool, Bool, Int) {
-  (-@delivered, @balance() is not :settled(_), not @settled_when_last_judged, @held_up)
+fn Trial.rank(self) -> (Int, Int, Int) {
+  group = match @balance() {
+    :settled(_) => 1
+    :too_short if @settled_when_last_judged => 2
+    else => 3
+  }
+
+  (-@delivered, group, @held_up)
 }
 
 // Whether every number in this trial is the one that the chain ended with.
@@ -48,7 +54,8 @@ pub spec fn Trial.describes(self, chain: Chain) -> Bool {
 }
 
 spec fn Trial.tie_group(self) -> Int {
-  if settling.are_settled(@points) { 1 } else if @settled_when_last_judged { 2 } else { 3 }
+  if settling.are_settled(@points) { return 1 }
+  if @points.has(:too_few) and @settled_when_last_judged { 2 } else { 3 }
 }
 
 spec fn Trial.wins_tie_with(self, other: Trial) -> Bool {
@@ -124,7 +131,10 @@ spec fn Stationed.beats(self, ranked: [Trial]) -> Bool {
 }
 
 fn try_stations(plan: Plan, stations: [Position], ranked: [Trial]) -> Stationed {
+  proved require every trial in ranked { is_whole_crew(trial.candidate.lineup, plan.crew) }
+  proved require plan.crew.all_distinct(person => person)
   claim result.is_best(plan, stations, ranked)
+  claim is_whole_crew(result.trial.candidate.lineup, plan.crew)
 
   course = Course { ..plan.course, stations }
   var candidates = ranked.map(trial => trial.candidate)

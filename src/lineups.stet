@@ -110,8 +110,12 @@ pub fn matched_to_legs(crew: [Person], course: Course) -> Lineup {
   var people = by_speed(crew)
   people.sort_with((a, b) => has_longer_round_trip(a, b))
   places = legs.shortest_first(course)
-  placed = List.filled_by(people.size, i => (places[i], people[i]))
-  placed.sorted_by(each => each.0).map(each => each.1)
+  var placed = List.filled_by(people.size, i => (places[i], people[i]))
+  prove placed.map(each => each.1) == people
+  spec unsorted = placed
+  placed.sort_by(each => each.0)
+  proof permutation_map(placed, unsorted, each => each.1)
+  placed.map(each => each.1)
 }
 
 // A round trip takes 1 / loaded + 1 / empty, per unit of distance. It's cross-multiplied too.
