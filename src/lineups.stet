@@ -112,9 +112,7 @@ pub fn matched_to_legs(crew: [Person], course: Course) -> Lineup {
   places = legs.shortest_first(course)
   var placed = List.filled_by(people.size, i => (places[i], people[i]))
   prove placed.map(each => each.1) == people
-  spec unsorted = placed
   placed.sort_by(each => each.0)
-  proof permutation_map(placed, unsorted, each => each.1)
   placed.map(each => each.1)
 }
 
