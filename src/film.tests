@@ -78,6 +78,13 @@ test "a figure keeps to its side of a post, and stands still there while it wait
   }
 }
 
+test "with stations, the outer figures still go right up to the tap and the tank" {
+  stations: List<Position> = each([meters(5)], [meters(5), meters(5) + 1])
+  course = Course { length: meters(10), stations, fill: 2000, pour: 2000 }
+  actors = record(course, List.filled(stations.size + 1, walker(1000, 2000)), 20_000).actors
+  expect (actors[0].x.at(1000), actors[stations.size].x.at(13_000)) == (120.0, 880.0)
+}
+
 // Whether a figure can stand in each of these ranges, in order and `gap` apart.
 fn can_stand(ranges: [(Int, Int)], gap: Int) -> Bool {
   every j in 0..ranges.size {

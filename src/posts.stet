@@ -20,6 +20,14 @@ pub fn leg(course: Course, i: Size) -> Room {
   Room { left: x_of(course, course.leg_start(i)), right: x_of(course, course.leg_end(i)) }
 }
 
+// The route's own ends have no posts.
+fn between_posts(course: Course, i: Size) -> Room {
+  Room {
+    left: if i > 0 { leg(course, i).left } else { -F64.infinity() },
+    right: if i < course.stations.size { leg(course, i).right } else { F64.infinity() },
+  }
+}
+
 pub fn has_short_leg(course: Course) -> Bool {
   count = course.stations.size + 1
   any i in 0..count { not leg(course, i).spans(figure_gap(count)) }
@@ -56,7 +64,7 @@ fn post_limits(course: Course) -> List<Room> {
   var limits = List.filled(count, Room { left: -F64.infinity(), right: F64.infinity() })
   for i in 0..count {
     if i > 0 { limits[i].left = limits[i - 1].left + gap }
-    held = limits[i].within(leg(course, i))
+    held = limits[i].within(between_posts(course, i))
     if leg(course, i).spans(gap) and held.within(on_route(i, count)).spans(0.0) { limits[i] = held }
   }
 
