@@ -40,3 +40,13 @@ awk '/ filled = / { left = $4 } /^From / { left -= $3 } /^(Stations|Saved) / && 
 "$PROGRAM" scattered > out
 grep -qxF 'Starting places: 0 m, 0 m, 100 m, 100 m, 200 m, 200 m' out
 grep -qF 'leg: 0 m, 33.333 m, 100 m, 100 m, 166.666 m, 200 m' out
+
+# A large crew is matched to its legs, among stretches of every percentage.
+{
+  plan 10000 1 40
+  echo 'stations: even'
+  seq 100 | awk '{ printf "slow: mud, %d m to %d m, %d%%\n", $1 * 97, $1 * 97 + 150, $1 }'
+} > matched
+"$PROGRAM" matched > out
+grep -qF 'Tried 42 lineups (not every order).' out
+grep -q '^Best of those tried: ' out
