@@ -244,10 +244,11 @@ are made from. They don't say that the program finishes, or that anyone walks as
 - Each lineup's counts are those of its own run, from the start, on the plan's route and for the plan's
   whole time.
 - No lineup that was tried delivered more than the recommended one. Of those that delivered as many,
-  one that's judged to have settled is preferred, and then the one held up least.
+  one that's judged to have settled in the last period is preferred, then one that was too few to tell
+  there but had settled in its latest period that could be judged, and then the one held up least.
 - Each `stations:` line is reported with the counts of a run with those stations, for the same time and
-  changes. No lineup that was tried delivers more with them. Of equals, it's the one that ranks highest
-  without stations.
+  changes. No lineup that was tried with them delivers more, including a large crew's matched one. Of
+  equals, it's the one that ranks highest without stations, so the matched one has to beat them all.
 - Each period's deliveries are the pours that ended after its start and by its end, and they add up to
   the run's.
 - The sorts for slowest first and most burdened first are in order, and equally burdened people stay
@@ -269,11 +270,17 @@ and keeping the figures apart are only tested.
 - The formula for how burdened someone is, which the proof takes from the code. Also that any lineups
   besides yours are tried (the named ones, and every order or the swaps), that each gets the right name,
   and that the first tried wins a full tie.
+- How ties are ranked below the recommended lineup, and that a matched lineup gives each person the right
+  leg. Both are compared with separate models.
 - That the plan is read as it was written, judging what has settled, and the wording of the report.
 - The picture. For generated plans, each mark and chart dot is compared with the run's handovers, by
   place, time and color. A script plays the saved file for one plan, and checks its figures, buckets,
-  counters, marks, axes and captions against each other and against the printed report. No test uses a
-  browser.
+  counters, marks, axes and captions against each other and against the printed report.
+- The order in which names are seen. A script opens pictures in Chromium, with names that mix both
+  directions, digits and signs, and reads every text from left to right. It's the only test that uses a
+  browser, and is skipped if Chromium isn't installed.
+- That figures stay between their posts when there's room, for generated legs, and that the picture
+  explains queues and short legs.
 - That the picture can be read. For generated plans and for the largest within the limits, every text
   is read back from the SVG, measured by the rule above and followed through the whole loop. So is each
   stretch's bracket, each post and each change's line. Headings are compared with their lineups, and
