@@ -62,7 +62,13 @@ start: 0 m, 20 m                  # optional: where each person starts, from the
 
 It always tries the order that you entered, your own lineups, slowest first, fastest first, and *most
 burdened first*, which starts with whoever loses most time to carrying a bucket. With up to six people
-it also tries every other order. With more, it tries each swap of two neighbors in slowest first.
+it also tries every other order. With more, it tries each swap of two neighbors in slowest first, and
+the report says that it's not every order.
+
+Lineups that delivered as many are ranked in three groups. First come those that settled in the last
+period. Next come those that are "too few to tell" there, but had settled in their latest period that
+could be judged, and then the rest. Within a group, the one held up least goes first, and then the first
+that was tried. "Still moving" covers both a point that swings forever and one that needs more time.
 
 *Held up* is the share of the crew's time that's spent slowed or stopped by a neighbor, or waiting for
 one at a station.
@@ -140,7 +146,7 @@ Saved the picture as bucket-chain.svg
 A **change** gives someone new speeds from that moment, in every run. Its time is a whole number of
 seconds, above 0 and before the run's end, and one person can't change twice at one time. The changes
 cut the run into periods. The recommendation goes by the whole time, and "settled" in the table by the
-last period. If that's too short to tell, a tie goes by each lineup's latest period that could be judged.
+last period.
 
 **Stations** are strictly rising and strictly inside the route, and `even` divides it equally. They give
 each person a leg, and whoever reaches a station first waits there. Each line is run with every lineup
