@@ -2,7 +2,7 @@
 import markup
 import ./contest { Stationed, Trial }
 import ./layout { margin, text_left, text_right, text_width, width }
-import ./posts
+import ./placement
 import ./quantity { distance_text, time_text }
 import ./report
 
@@ -60,7 +60,7 @@ pub fn Card.with_stations(stationed: Stationed, tried_every_order: Bool) -> Card
   }
 
   var notes: List<Text> = [best + moved]
-  if posts.has_short_leg(course) { notes.push("short legs can push figures past their posts") }
+  if placement.has_short_leg(course) { notes.push("short legs can push figures past their posts") }
   Card.of(:stationed, places, trial, notes, "held up {report.held_up(trial)}")
 }
 

@@ -5,6 +5,7 @@ import ./layout { chart_height, chart_top, margin, pixels, route_left, route_wid
 import ./plan { Person, Plan, Time }
 import ./quantity { clock_text, speeds_text }
 import ./scenery
+import ./spacing { Range }
 
 const font_size = 11
 const label_height = 15.0
@@ -22,7 +23,7 @@ pub fn lines(plan: Plan, shown: Time) -> List<Html> {
 
   // If there are too many to stack, they're crowded together, and don't run out of the lane.
   gap = min(label_height, height / F64(changes.size))
-  label_levels = layout.spread(levels, gap, top, top + height)
+  label_levels = spacing.spread(levels, gap, Range { low: top, high: top + height })
 
   var parts = List<Html>()
   for i, change in changes {

@@ -1,4 +1,4 @@
-import ./layout { figure_width }
+import ./layout { figure_width, route_left, route_width }
 import ./plan { Position, Stretch }
 import ./samples { meters, walker }
 

@@ -43,21 +43,6 @@ pub fn figure_scale(crew_size: Int) -> F64 {
 // The room that each figure of a crew needs.
 pub fn figure_gap(crew_size: Int) -> F64 { figure_width * figure_scale(crew_size) }
 
-// Moves places that are in order at least `gap` apart, between `start` and `end`. Each is the
-// average of pushing the crowd one way and pushing it the other.
-pub fn spread(places: [F64], gap: F64, start: F64, end: F64) -> List<F64> {
-  count = places.size
-  var right = copy places, left = copy places
-  for i in 1..count { right[i] = max(right[i], right[i - 1] + gap) }
-  for i in reverse 1..count { left[i - 1] = min(left[i - 1], left[i] - gap) }
-
-  List.filled_by(count, i => {
-    lowest = start + gap * F64(i)
-    highest = end - gap * F64(count - 1 - i)
-    ((left[i] + right[i]) / 2.0).clamp(lowest, highest)
-  })
-}
-
 const narrow = ascii_set("abcdefghijklnopqrstuvxyz0123456789 .,:'-/()")
 
 // The room to leave for a text. Viewers' fonts differ, so it's enough for a wide, bold one: 110% of
@@ -100,5 +85,3 @@ expect ticks(7, [1, 2, 5, 10], 4) == [0, 2, 4, 6]
 expect pixels(120.0) == "120" and pixels(0.26) == "0.3"
 expect figure_scale(14) == 1.0 and figure_scale(30) < 0.5
 expect text_width("Emma 1", 100) == 555 and text_width("e\u{301}消", 10) == 33
-expect spread([200.0, 400.0, 400.0, 700.0], 20.0, 120.0, 880.0) == [200.0, 390.0, 410.0, 700.0]
-expect spread([120.0, 120.0, 880.0, 880.0], 20.0, 120.0, 880.0) == [120.0, 140.0, 860.0, 880.0]
