@@ -255,6 +255,7 @@ are made from. They don't say that the program finishes, or that anyone walks as
 - Each `stations:` line is reported with the counts of a run with those stations, for the same time and
   changes. No lineup that was tried with them delivers more, including a large crew's matched one. Of
   equals, it's the one that ranks highest without stations, so the matched one has to beat them all.
+- The periods cover the whole run, and are cut at every change and nowhere else.
 - Each period's deliveries are the pours that ended after its start and by its end, and they add up to
   the run's.
 - The sorts for slowest first and most burdened first are in order, and equally burdened people stay
@@ -272,7 +273,7 @@ and keeping the figures apart are only tested.
   time, with and without changes, stations and starting places, and with the balance points that theory
   predicts.
 - That a run is exactly the same up to a change as it would be without it, and that a `stations:` line
-  leaves the rest of the report alone. Also where the periods start and end, and their hourly rates.
+  leaves the rest of the report alone. Also the periods' hourly rates.
 - The formula for how burdened someone is, which the proof takes from the code. Also that any lineups
   besides yours are tried (the named ones, and every order or the swaps), that each gets the right name,
   and that the first tried wins a full tie.

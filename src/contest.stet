@@ -2,7 +2,7 @@
 import cores
 import ./chain { Chain, run }
 import ./lineups { Candidate }
-import ./periods { Period }
+import ./periods { Period, deliveries_add_up, last_points, settled_when_last_judged, split }
 import ./plan { Course, Lineup, Plan, Position, Time, is_whole_crew }
 import ./settling { Balance, Point }
 
@@ -22,35 +22,44 @@ pub type Trial {
 
 pub fn Trial.balance(self) -> Balance { settling.balance(@points) }
 
-// This runs the lineup again, since only a few trials' periods are ever reported.
-pub fn Trial.periods(self, course: Course) -> List<Period> {
+// A trial doesn't keep its run, so the few whose periods are reported are run again.
+pub fn Trial.replay(self, course: Course) -> Chain {
   proved require @describes(run(course, @candidate.lineup, @time))
-  claim result.sum(period => period.delivered) == @delivered
-
-  periods.split(run(course, @candidate.lineup, @time))
-}
-
-// Lower is better. Among lineups that delivered as many, one that ends up settled goes first, then
-// one that had settled when there was last enough to tell, and then the one whose people get in
-// each other's way least.
-fn Trial.rank(self) -> (Int, Int, Int) {
-  group = match @balance() {
-    :settled(_) => 1
-    :too_short if @settled_when_last_judged => 2
-    else => 3
+  claim result == run(course, @candidate.lineup, @time) and result.emptied == @delivered
+  claim if split(course, @time) returns periods {
+    periods.sum(period => period.pours_in(result)) == @delivered
+  } by {
+    deliveries_add_up(split(course, @time), result, @time)
   }
 
-  (-@delivered, group, @held_up)
+  run(course, @candidate.lineup, @time)
 }
+
+// Best first. A lineup had settled earlier if its last period is too few to tell, but it had
+// settled in the latest that could be judged.
+type Standing = settled | settled_earlier | not_settled
+
+fn Trial.standing(self) -> Standing {
+  match @balance() {
+    :settled(_) => :settled
+    :too_few if @settled_when_last_judged => :settled_earlier
+    :too_few | :moving | :alone => :not_settled
+  }
+}
+
+// Lower is better. Lineups that delivered as many go by their standing, and then by how little
+// their people get in each other's way.
+fn Trial.rank(self) -> (Int, Int, Int) { (-@delivered, Int(@standing()), @held_up) }
 
 // Whether every number in this trial is the one that the chain ended with.
 pub spec fn Trial.describes(self, chain: Chain) -> Bool {
+  periods = split(chain.course, chain.now)
   @time == chain.now
     and @filled == chain.filled
     and @delivered == chain.emptied
     and @held_up == chain.held_up
-    and @points == settling.points(chain)
-    and @settled_when_last_judged == settling.settled_when_last_judged(chain)
+    and @points == last_points(periods, chain)
+    and @settled_when_last_judged == settled_when_last_judged(periods, chain)
 }
 
 spec fn Trial.tie_group(self) -> Int {
@@ -63,8 +72,9 @@ spec fn Trial.wins_tie_with(self, other: Trial) -> Bool {
     or (@tie_group() == other.tie_group() and @held_up < other.held_up)
 }
 
-fn run_trial(course: Course, candidate: Candidate, time: Time) -> Trial {
+fn run_trial(course: Course, candidate: Candidate, time: Time, periods: [Period]) -> Trial {
   require course.suits(candidate.lineup.size)
+  proved require periods == split(course, time)
   claim result.candidate == candidate and result.time == time
   claim result.describes(run(course, candidate.lineup, time))
 
@@ -76,8 +86,8 @@ fn run_trial(course: Course, candidate: Candidate, time: Time) -> Trial {
     delivered: chain.emptied,
     carried: chain.carried(),
     held_up: chain.held_up,
-    points: settling.points(chain),
-    settled_when_last_judged: settling.settled_when_last_judged(chain),
+    points: last_points(periods, chain),
+    settled_when_last_judged: settled_when_last_judged(periods, chain),
   }
 }
 
@@ -89,7 +99,8 @@ fn run_trials(course: Course, candidates: [Candidate], time: Time) -> List<Trial
       and trial.describes(run(course, trial.candidate.lineup, time))
   }
 
-  cores.map(candidates, candidate => run_trial(course, candidate, time))
+  periods = split(course, time)
+  cores.map(candidates, candidate => run_trial(course, candidate, time, periods))
 }
 
 // The best that was tried with a set of stations. Its course is the plan's, with those stations.
@@ -148,6 +159,16 @@ fn try_stations(plan: Plan, stations: [Position], ranked: [Trial]) -> Stationed 
   Stationed { course, trial: trials[best] }
 }
 
+fn try_all_stations(plan: Plan, ranked: [Trial]) -> List<Stationed> {
+  proved require every trial in ranked { is_whole_crew(trial.candidate.lineup, plan.crew) }
+  proved require plan.crew.all_distinct(person => person)
+  claim result.size == plan.stations.size
+  claim every i in 0..result.size { result[i].is_best(plan, plan.stations[i], ranked) }
+  claim every best in result { is_whole_crew(best.trial.candidate.lineup, plan.crew) }
+
+  plan.stations.map(stations => try_stations(plan, stations, ranked))
+}
+
 // A plan's trials, best first. Those with stations are only a comparison, and are kept apart.
 pub type Contest {
   pub readonly plan: Plan,
@@ -193,8 +214,7 @@ pub fn Contest.new(plan: Plan, candidates: [Candidate]) -> Contest {
 
   trials = run_trials(plan.course, candidates, plan.time)
   ranked = trials.sorted_by(trial => trial.rank())
-  stationed = plan.stations.map(stations => try_stations(plan, stations, ranked))
-  Contest { plan, trials: ranked, stationed }
+  Contest { plan, trials: ranked, stationed: try_all_stations(plan, ranked) }
 }
 
 pub fn Contest.recommended(self) -> read Trial {

@@ -151,10 +151,11 @@ test "a large crew's stations get the lineup that's matched to their legs, if it
 
 // 1 if it settled in the last period, 2 if it did in the latest that can be judged, and
 // otherwise 3.
-fn group_by_hand(periods: [Period]) -> Int {
-  latest = periods.find_last_where(period => not period.points.has(:too_few)) else return 3
-  if periods[latest].points.any(point => point is :moving(_, _)) { return 3 }
-  if latest == periods.size - 1 { 1 } else { 2 }
+fn group_by_hand(chain: Chain) -> Int {
+  by_period = split(chain.course, chain.now).map(period => period.points(chain))
+  latest = by_period.find_last_where(points => not points.has(:too_few)) else return 3
+  if by_period[latest].any(point => point is :moving(_, _)) { return 3 }
+  if latest == by_period.size - 1 { 1 } else { 2 }
 }
 
 // Changes are timed back from the run's end by the square of this, so that many are late.
@@ -177,7 +178,7 @@ test "ties go by each lineup's latest period that can be judged, whenever the ch
   candidates = lineups.candidates(plan)
   ranks = List.filled_by(candidates.size, i => {
     chain = run(course, candidates[i].lineup, plan.time)
-    (-chain.emptied, group_by_hand(periods.split(chain)), chain.held_up, i)
+    (-chain.emptied, group_by_hand(chain), chain.held_up, i)
   })
 
   expect Contest(plan, candidates).trials.filter_map(trial => candidates.find(trial.candidate))

@@ -1,5 +1,6 @@
 // Words the results of a contest.
 import unicode
+import ./chain { Chain }
 import ./contest { Contest, Stationed, Trial }
 import ./lineups
 import ./periods { Period }
@@ -16,7 +17,10 @@ pub fn text(contest: Contest, lists_all: Bool) -> Text {
     recommendation(contest),
   ]
   if not course.changes.is_empty() {
-    sections.append(best.periods(course).map(period => period_text(period, lineup)))
+    chain = best.replay(course)
+    sections.append(
+      periods.split(course, chain.now).map(period => period_text(period, chain, lineup))
+    )
   } else if not best.points.is_empty() {
     sections.push(handover_points(best.points, lineup))
   }
@@ -47,9 +51,9 @@ pub fn ideas(trial: Trial) -> Text { trial.candidate.ideas.map(idea => idea.labe
 pub fn balance(trial: Trial) -> Text {
   match trial.balance() {
     :alone => "no handovers"
-    :too_short => "too few to tell"
+    :too_few => "too few to tell"
     :settled(since) => "settled by {clock_text(since)}"
-    :unsettled => "still moving"
+    :moving => "still moving"
   }
 }
 
@@ -85,17 +89,18 @@ fn recommendation(contest: Contest) -> Text {
   lines
 }
 
-fn deliveries(period: Period) -> Text {
-  "From {clock_text(period.from)}: {period.delivered} delivered, {period.hourly_rate()} an hour\n"
+fn deliveries(period: Period, chain: Chain) -> Text {
+  count = period.delivered(chain)
+  "From {clock_text(period.from)}: {count} delivered, {period.hourly_rate(count)} an hour\n"
 }
 
-fn period_text(period: Period, lineup: [Person]) -> Text {
-  var lines = deliveries(period)
-  for change in period.changes {
+fn period_text(period: Period, chain: Chain, lineup: [Person]) -> Text {
+  var lines = deliveries(period, chain)
+  for change in period.changes(chain.course) {
     lines.add("{change.person.name} changes to {speeds_text(change.speeds)}\n")
   }
 
-  lines + handover_points(period.points, lineup)
+  lines + handover_points(period.points(chain), lineup)
 }
 
 fn handover_points(points: [Point], lineup: [Person]) -> Text {
@@ -135,7 +140,8 @@ fn stations_text(stationed: Stationed, contest: Contest) -> Text {
   gain = difference(trial.delivered - contest.recommended().delivered)
   lines.add("Held up {held_up(trial)}. Delivered {gain} without stations.\n")
   if not course.changes.is_empty() {
-    for period in trial.periods(course) { lines.add(deliveries(period)) }
+    chain = trial.replay(course)
+    for period in periods.split(course, chain.now) { lines.add(deliveries(period, chain)) }
   }
 
   lines

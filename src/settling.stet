@@ -14,41 +14,10 @@ pub type Point =
   | moving(low: Position, high: Position)
 
 // A whole lineup settles once its last point does.
-pub type Balance = alone | too_short | settled(since: Time) | unsettled
-
-// The points of a run's last period, which is all of it if nobody changes.
-pub fn points(chain: Chain) -> List<Point> { points_after(chain, chain.course.changes.size) }
-
-// The points of the period that follows this many changes. Between two changes at one time, every
-// pair has too few handovers.
-fn points_after(chain: Chain, count: Size) -> List<Point> {
-  changes = chain.course.changes
-  points_between(
-    chain,
-    changes.get(count - 1)?.time else 0,
-    changes.get(count)?.time else chain.now,
-  )
-}
+pub type Balance = alone | too_few | settled(since: Time) | moving
 
 pub spec fn are_settled(points: [Point]) -> Bool {
   points.size > 0 and points.all(point => point is :settled(_, _))
-}
-
-// Whether the lineup settled in its latest period in which no pair had too few handovers.
-pub fn settled_when_last_judged(chain: Chain) -> Bool {
-  claim result == any count in 0..=chain.course.changes.size {
-    are_settled(points_after(chain, count))
-      and every later in count + 1..=chain.course.changes.size {
-        points_after(chain, later).has(:too_few)
-      }
-  }
-
-  for count in reverse 0..chain.course.changes.size + 1 {
-    verdict = balance(points_after(chain, count))
-    if verdict is not :too_short { return verdict is :settled(_) }
-  }
-
-  false
 }
 
 // One point for each pair of neighbors, in order from the source. Only the handovers that end after
@@ -93,13 +62,13 @@ fn judge(handovers: [Handover], crew_size: Int, tolerance: Int) -> Point {
 
 pub fn balance(points: [Point]) -> Balance {
   claim (result is :settled(_)) == are_settled(points)
-  claim (result is :too_short) == points.has(:too_few)
+  claim (result is :too_few) == points.has(:too_few)
 
   if points.is_empty() { return :alone }
-  if points.any(point => point is :too_few) { return :too_short }
+  if points.any(point => point is :too_few) { return :too_few }
   var latest: Time = 0
   for point in points {
-    :settled(_, since) = point else return :unsettled
+    :settled(_, since) = point else return :moving
     latest = max(latest, since)
   }
 

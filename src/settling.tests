@@ -31,19 +31,19 @@ test "exactly the last quarter of a long run is judged" {
 }
 
 expect balance([:settled(5, 7000), :settled(9, 3000)]) == :settled(7000)
-expect balance([:settled(5, 7000), :moving(6, 90)]) == :unsettled
-expect balance([:moving(6, 90), :too_few]) == :too_short
+expect balance([:settled(5, 7000), :moving(6, 90)]) == :moving
+expect balance([:moving(6, 90), :too_few]) == :too_few
 
 fn points_after_an_hour(lineup: [Person]) -> List<Point> {
   var chain = Chain(Course { length: meters(30), handover: 1000 }, lineup)
   chain.run_until(3_600_000)
-  points(chain)
+  points_between(chain, 0, chain.now)
 }
 
 test "two people settle with the slower one first, and not with the faster one first" {
   (slow, fast) = (walker(800, 2000), walker(1000, 2000))
   expect balance(points_after_an_hour([slow, fast])) is :settled(_)
-  expect balance(points_after_an_hour([fast, slow])) == :unsettled
+  expect balance(points_after_an_hour([fast, slow])) == :moving
 }
 
 expect balance(points_after_an_hour([walker(800, 2000)])) == :alone
@@ -65,6 +65,6 @@ test "a crew that travels in a bunch has no settled point, whenever it's stopped
     judged = chain.handovers.size
     chain.step(max_time)
     if chain.handovers.size == judged { continue }
-    for point in points(chain) { expect point is not :settled(_, _) }
+    for point in points_between(chain, 0, chain.now) { expect point is not :settled(_, _) }
   }
 }
