@@ -1,7 +1,8 @@
 // Draws a lane's frame, with the lineup and its results for the whole run.
 import markup
 import ./contest { Stationed, Trial }
-import ./layout { margin, text_left, text_right, text_width, width }
+import ./layout { margin, text_left, text_right, width }
+import ./lettering { isolated, text_width }
 import ./placement
 import ./quantity { distance_text, time_text }
 import ./report
@@ -75,7 +76,7 @@ fn Card.of(kind: Kind, lead: [Text], trial: Trial, notes: [Text], balance: Text)
   corner = max(text_width(delivered, heading_size), text_width(balance, note_size)) + corner_gap
 
   badge: List<Text> = if kind is :other { [] } else { [kind.badge] }
-  names = listed(trial.candidate.lineup.map(person => layout.isolated(person.name)), "")
+  names = listed(trial.candidate.lineup.map(person => isolated(person.name)), "")
   parts: List<List<Text>> = if lead.is_empty() { [badge + names] } else { [badge + lead, names] }
   Card { kind, heading: wrap(parts, corner), notes, delivered, balance }
 }

@@ -5,6 +5,7 @@ import ./animation { Playback }
 import ./film { Actor }
 import ./labels { Flag }
 import ./layout { pixels }
+import ./lettering { isolated }
 
 const head_top = -46
 const row_height = 15
@@ -47,7 +48,7 @@ fn label(flag: Flag, color: Str) -> Html {
   }
 
   """
-    {pole}<text x="{x}" y="{baseline(flag)}" text-anchor="{anchor}" font-size="{labels.font_size}" font-weight="700" fill="{color}" stroke="none">{layout.isolated(flag.text)}</text>
+    {pole}<text x="{x}" y="{baseline(flag)}" text-anchor="{anchor}" font-size="{labels.font_size}" font-weight="700" fill="{color}" stroke="none">{isolated(flag.text)}</text>
     """
 }
 

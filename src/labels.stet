@@ -1,6 +1,7 @@
 // Chooses each figure's label, and a place for it that's clear even when the whole crew queues.
 import unicode
-import ./layout { figure_width, route_left, route_width, text_width, whole }
+import ./layout { figure_width, route_left, route_width, whole }
+import ./lettering { isolated, text_width }
 import ./plan { Person }
 
 pub const font_size = 11
@@ -39,7 +40,7 @@ pub fn choose(crew: [Person]) -> Map<Person, Text> {
 
 // A person's whole name, after their tag if they have one.
 pub fn in_key(person: Person, label: Str) -> Text {
-  name = layout.isolated(person.name)
+  name = isolated(person.name)
   if label == person.name { name } else { "{label} {name}" }
 }
 

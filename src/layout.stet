@@ -1,5 +1,4 @@
-// Where things go in the picture, in pixels, and their colors.
-import unicode
+// The measures and colors that the parts of the picture share. Lengths are in pixels.
 import ./plan { Course, Person, Position }
 
 pub const width = 1000
@@ -43,45 +42,10 @@ pub fn figure_scale(crew_size: Int) -> F64 {
 // The room that each figure of a crew needs.
 pub fn figure_gap(crew_size: Int) -> F64 { figure_width * figure_scale(crew_size) }
 
-const narrow = ascii_set("abcdefghijklnopqrstuvxyz0123456789 .,:'-/()")
-
-// The room to leave for a text. Viewers' fonts differ, so it's enough for a wide, bold one: 110% of
-// the font's size for each column, or 75% for a narrow one.
-pub fn text_width(text: Str, font_size: Int) -> Int {
-  percents = unicode.graphemes(text).map(letter => {
-    if letter.size == 1 and narrow.has(letter[0]) {
-      75
-    } else {
-      110 * unicode.display_width(letter)
-    }
-  })
-
-  (percents.sum() * font_size).ceil_div(100)
-}
-
-// No character before Hebrew's runs from right to left.
-const hebrew_start = '\u{590}'
-
-// A name as it goes into the picture's text. The invisible marks around it have a viewer give it
-// its own direction, and reorder nothing else with it. A plan's names can't hold such marks.
-pub fn isolated(name: Str) -> Text {
-  if name.chars.all(char => char < hebrew_start) { name } else { "\u{2068}{name}\u{2069}" }
-}
-
 // Rounds up to a whole pixel.
 pub fn whole(value: F64) -> Int { value.ceil().to_int() else panic("a length is finite") }
 
 pub fn pixels(value: F64) -> Text { value.to_fixed(1).without_trailing_zeros() }
 
-// The multiples from 0 to `end` of the first step that needs no more than `most_gaps`.
-pub fn ticks(end: Int, steps: [Int], most_gaps: Int) -> List<Int> {
-  step =
-    steps.first_where(each => each * most_gaps >= end) else panic("the last step is large enough")
-  List.filled_by(end / step + 1, i => i * step)
-}
-
-expect ticks(30, [1, 2, 5, 10], 10) == [0, 5, 10, 15, 20, 25, 30]
-expect ticks(7, [1, 2, 5, 10], 4) == [0, 2, 4, 6]
 expect pixels(120.0) == "120" and pixels(0.26) == "0.3"
 expect figure_scale(14) == 1.0 and figure_scale(30) < 0.5
-expect text_width("Emma 1", 100) == 555 and text_width("e\u{301}消", 10) == 33

@@ -5,18 +5,19 @@ import unicode/wrapping
 import ./animation { Playback }
 import ./card { Card }
 import ./chain { Handover }
-import ./changes
+import ./change_lines
 import ./contest { Contest }
 import ./figure
 import ./film { Film }
 import ./labels { Flag }
-import ./layout { chart_height, chart_top, key_row_height, margin, pixels, text_width, width, x_of }
+import ./layout { chart_height, chart_top, key_row_height, margin, pixels, width, x_of }
+import ./lettering { text_width }
 import ./lineups
 import ./plan { Course, Lineup, Person, Plan }
 import ./quantity { speeds_text, time_text }
 import ./report
 import ./scenery
-import ./stretches
+import ./stretch_signs
 import ./tally
 
 const caption_top = 58
@@ -49,13 +50,13 @@ pub fn svg(contest: Contest, playback: Playback) -> Text {
   chosen = choose_lanes(contest)
   runs = chosen.map(lane => film.record(lane.course, lane.lineup, playback.shown))
   most_emptied = runs.map(run => run.emptied.last()).max() else panic("one lineup is recommended")
-  signs = stretches.signs(plan.course)
+  signs = stretch_signs.signs(plan.course)
   names = labels.choose(plan.crew)
   caption = caption_lines(contest, playback)
   legend_top = caption_top + caption.size * caption_line_height + 8
   (key, key_height) = legend(plan, names, legend_top)
-  (changes_key, changes_height) = changes.key(plan, names, legend_top + key_height)
-  change_lines = changes.lines(plan, playback.shown)
+  (changes_key, changes_height) = change_lines.key(plan, names, legend_top + key_height)
+  changes = change_lines.draw(plan, playback.shown)
 
   var top = legend_top + key_height + changes_height
   var lanes = List<Html>()
@@ -64,7 +65,7 @@ pub fn svg(contest: Contest, playback: Playback) -> Text {
     headroom = max(figure.headroom(flags), scenery.tap_height)
     Lane { course, card, .. } = chosen[i]
     tally_baseline = card.last_baseline() + 18
-    ground = tally_baseline + 8 + stretches.height(signs) + headroom
+    ground = tally_baseline + 8 + stretch_signs.height(signs) + headroom
     height = ground + layout.lane_bottom
     lanes.push("""
       <g class="lane" transform="translate(0 {top})">
@@ -73,7 +74,7 @@ pub fn svg(contest: Contest, playback: Playback) -> Text {
       <g transform="translate(0 {ground})">
       {tally.tank(run, max(most_emptied, 1), playback)}
       {scenery.draw(course, signs, headroom, playback.shown)}
-      {scene(plan, run, flags, playback)}{change_lines}
+      {scene(plan, run, flags, playback)}{changes}
       </g>
       </g>
       """)

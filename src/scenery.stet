@@ -3,7 +3,7 @@ import markup
 import ./layout { chart_height, chart_top, pixels, route_left, route_width, x_of }
 import ./plan { Course, Time, nanometers_per_meter }
 import ./quantity { clock_text }
-import ./stretches { Sign }
+import ./stretch_signs { Sign }
 
 // A large crew's figures are drawn lower than this.
 pub const tap_height = 56
@@ -16,7 +16,7 @@ const second_steps: List<Int> = [1, 5, 15, 30, 60, 120, 300, 600, 900, 1800, 360
 pub fn draw(course: Course, signs: [Sign], headroom: Int, shown: Time) -> Html {
   """
     <rect x="{route_left}" y="{chart_top}" width="{route_width}" height="{chart_height}" fill="#f8fafc"/>
-    {stretches.draw(course, signs, headroom)}
+    {stretch_signs.draw(course, signs, headroom)}
     {distance_axis(course)}
     {time_axis(shown)}
     <path d="M60 0H960" stroke="#94a3b8" stroke-width="2"/>{posts(course)}
@@ -42,7 +42,7 @@ fn posts(course: Course) -> List<Html> {
 
 fn distance_axis(course: Course) -> List<Html> {
   var parts = List<Html>()
-  for meters in layout.ticks(course.length / nanometers_per_meter, meter_steps, 10) {
+  for meters in ticks(course.length / nanometers_per_meter, meter_steps, 10) {
     x = pixels(x_of(course, meters * nanometers_per_meter))
     parts.push("""
       <path d="M{x} {chart_top}v{chart_height}" stroke="#e2e8f0"/>
@@ -58,7 +58,7 @@ pub fn y_of(time: Time, shown: Time) -> F64 { F64(chart_height) * F64(time) / F6
 
 fn time_axis(shown: Time) -> List<Html> {
   var parts = List<Html>()
-  for seconds in layout.ticks(shown / 1000, second_steps, 5) {
+  for seconds in ticks(shown / 1000, second_steps, 5) {
     y = F64(chart_top) + y_of(seconds * 1000, shown)
     parts.push("""
       <path d="M{route_left} {pixels(y)}h{route_width}" stroke="#e2e8f0"/>
@@ -68,3 +68,13 @@ fn time_axis(shown: Time) -> List<Html> {
 
   parts
 }
+
+// The multiples from 0 to `end` of the first step that needs no more than `most_gaps`.
+fn ticks(end: Int, steps: [Int], most_gaps: Int) -> List<Int> {
+  step =
+    steps.first_where(each => each * most_gaps >= end) else panic("the last step is large enough")
+  List.filled_by(end / step + 1, i => i * step)
+}
+
+expect ticks(30, [1, 2, 5, 10], 10) == [0, 5, 10, 15, 20, 25, 30]
+expect ticks(7, [1, 2, 5, 10], 4) == [0, 2, 4, 6]

@@ -2,7 +2,8 @@
 import markup
 import ./animation { Playback }
 import ./film { Film }
-import ./layout { pixels, route_left, route_width, text_left, text_width }
+import ./layout { pixels, route_left, route_width, text_left }
+import ./lettering { text_width }
 import ./track { Steps }
 
 const font_size = 12

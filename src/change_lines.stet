@@ -1,7 +1,8 @@
 // Draws the changes of speed: a numbered line across a chart for each, and their key.
 import markup
 import ./labels
-import ./layout { chart_height, chart_top, margin, pixels, route_left, route_width, text_width }
+import ./layout { chart_height, chart_top, margin, pixels, route_left, route_width }
+import ./lettering { text_width }
 import ./plan { Person, Plan, Time }
 import ./quantity { clock_text, speeds_text }
 import ./scenery
@@ -15,7 +16,7 @@ const key_indent = 15
 const bend = 13.0
 
 // The labels are beside the chart, where they hide no handover.
-pub fn lines(plan: Plan, shown: Time) -> List<Html> {
+pub fn draw(plan: Plan, shown: Time) -> List<Html> {
   changes = plan.course.changes.filter(change => change.time <= shown)
   if changes.is_empty() { return [] }
   (top, height, right) = (F64(chart_top), F64(chart_height), route_left + route_width)

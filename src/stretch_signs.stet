@@ -1,6 +1,7 @@
 // Draws the slow stretches. Each is a band that hangs from a bracket, with its label on top.
 import markup
 import ./layout { chart_height, chart_top, pixels, text_left, text_right, x_of }
+import ./lettering { isolated, text_width }
 import ./plan { Course, Position, Stretch }
 import ./quantity { distance_text }
 
@@ -27,8 +28,8 @@ pub type Sign {
 }
 
 fn Sign.new(course: Course, stretch: Stretch) -> Sign {
-  text = "{layout.isolated(stretch.name)} {stretch.percent}%"
-  width = F64(layout.text_width(text, font_size))
+  text = "{isolated(stretch.name)} {stretch.percent}%"
+  width = F64(text_width(text, font_size))
   (from, to) = (x_of(course, stretch.from), x_of(course, stretch.to))
   (anchor, x) = label_place(from, to, width)
   start = x - anchor.share * width
@@ -76,7 +77,7 @@ pub fn draw(course: Course, signs: [Sign], headroom: Int) -> Html {
     foot = -headroom - sign.row * row_height
     top = foot - 6
     bands.push("""
-      <rect x="{left}" y="{top}" width="{pixels(to - from)}" height="{bottom - top}" fill="#f59e0b" opacity="0.45"><title>{layout.isolated(stretch.name)}: {distance_text(stretch.from)} to {distance_text(stretch.to)}</title></rect>
+      <rect x="{left}" y="{top}" width="{pixels(to - from)}" height="{bottom - top}" fill="#f59e0b" opacity="0.45"><title>{isolated(stretch.name)}: {distance_text(stretch.from)} to {distance_text(stretch.to)}</title></rect>
       """)
     for edge in [stretch.from, stretch.to].filter(at => is_shared(course, at)) {
       seams.push("<path d=\"M{pixels(x_of(course, edge))} {top}V{bottom}\" stroke=\"#fff\"/>\n")
