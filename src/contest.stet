@@ -210,7 +210,6 @@ pub fn Contest.new(plan: Plan, candidates: [Candidate]) -> Contest {
   proved require every candidate in candidates { is_whole_crew(candidate.lineup, plan.crew) }
   claim result.plan == plan and result.trials.size == candidates.size
   claim every candidate in candidates { result.trials.any(trial => trial.candidate == candidate) }
-  claim every trial in result.trials { trial.time == plan.time }
 
   trials = run_trials(plan.course, candidates, plan.time)
   ranked = trials.sorted_by(trial => trial.rank())

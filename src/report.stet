@@ -57,7 +57,8 @@ pub fn balance(trial: Trial) -> Text {
   }
 }
 
-// The share of the crew's time in which someone was slowed or stopped by a neighbor.
+// The share of the crew's time in which someone was slowed or stopped by a neighbor, or waited for
+// one at a station.
 pub fn held_up(trial: Trial) -> Text {
   share = F64(trial.held_up) / F64(trial.time * trial.candidate.lineup.size)
   "{(100.0 * share).to_fixed(0)}%"
