@@ -3,7 +3,6 @@ import ./plan { Course, Person, Position }
 
 pub const width = 1000
 pub const margin = 24
-pub const key_row_height = 20
 
 pub const route_left = 120.0
 pub const route_width = 760.0

@@ -9,12 +9,13 @@ import ./change_lines
 import ./contest { Contest }
 import ./figure
 import ./film { Film }
+import ./keys
 import ./labels { Flag }
-import ./layout { chart_height, chart_top, key_row_height, margin, pixels, width, x_of }
+import ./layout { chart_height, chart_top, margin, pixels, width, x_of }
 import ./lettering { text_width }
 import ./lineups
-import ./plan { Course, Lineup, Person, Plan }
-import ./quantity { speeds_text, time_text }
+import ./plan { Course, Lineup, Plan }
+import ./quantity { time_text }
 import ./report
 import ./scenery
 import ./stretch_signs
@@ -23,7 +24,6 @@ import ./tally
 const caption_top = 58
 const caption_size = 13
 const caption_line_height = 19
-const most_legend_columns = 3
 const lane_gap = 14
 
 data Lane { course: Course, lineup: Lineup, card: Card }
@@ -54,8 +54,8 @@ pub fn svg(contest: Contest, playback: Playback) -> Text {
   names = labels.choose(plan.crew)
   caption = caption_lines(contest, playback)
   legend_top = caption_top + caption.size * caption_line_height + 8
-  (key, key_height) = legend(plan, names, legend_top)
-  (changes_key, changes_height) = change_lines.key(plan, names, legend_top + key_height)
+  (key, key_height) = keys.of_crew(plan.crew, names, legend_top)
+  (changes_key, changes_height) = keys.of_changes(plan, names, legend_top + key_height)
   changes = change_lines.draw(plan, playback.shown)
 
   var top = legend_top + key_height + changes_height
@@ -126,32 +126,6 @@ fn heading(caption: [Text]) -> Html {
     <text x="{margin}" y="36" font-size="22" font-weight="700">The self-balancing bucket chain</text>
     {lines}
     """
-}
-
-// Who someone is, and the speeds that they start with.
-fn legend_entry(person: Person, label: Str) -> (Text, Text) {
-  (labels.in_key(person, label), " {speeds_text(person.starting_speeds())}")
-}
-
-// The key to the crew's colors and tags, and its height. Long names leave room for fewer columns.
-fn legend(plan: Plan, names: Map<Person, Text>, top: Int) -> (List<Html>, Int) {
-  (font_size, indent, room) = (11, 15, width - 2 * margin)
-  texts = plan.crew.map(person => legend_entry(person, names[person]))
-  widest = texts.map(((who, speeds)) => text_width(who + speeds, font_size)).max()
-    else panic("a crew has someone in it")
-  columns = (room / (indent + widest)).clamp(1, most_legend_columns)
-
-  var entries = List<Html>()
-  for i, (who, speeds) in texts {
-    x = margin + i % columns * room / columns
-    y = top + i / columns * key_row_height
-    entries.push("""
-      <circle cx="{x + 5}" cy="{y - 4}" r="5" fill="{layout.color(plan.crew, plan.crew[i])}"/>
-      <text x="{x + indent}" y="{y}" font-size="{font_size}" fill="#475569"><tspan font-weight="700" fill="#1e293b">{who}</tspan>{speeds}</text>
-      """)
-  }
-
-  (entries, texts.size.ceil_div(columns) * key_row_height)
 }
 
 fn scene(plan: Plan, run: Film, flags: [Flag], playback: Playback) -> Html {
