@@ -4,6 +4,9 @@ import ./plan { Course, Person, Position }
 pub const width = 1000
 pub const margin = 24
 
+// The size of any text that doesn't give its own.
+pub const font_size = 13
+
 pub const route_left = 120.0
 pub const route_width = 760.0
 

@@ -1,7 +1,6 @@
 // Draws a contest as an SVG, with a lane for the recommended lineup, for each one with a name
 // and for each set of stations.
 import markup
-import unicode/wrapping
 import ./animation { Playback }
 import ./card { Card }
 import ./chain { Handover }
@@ -9,21 +8,15 @@ import ./change_lines
 import ./contest { Contest }
 import ./figure
 import ./film { Film }
-import ./keys
+import ./header
 import ./labels { Flag }
-import ./layout { chart_height, chart_top, margin, pixels, width, x_of }
-import ./lettering { text_width }
+import ./layout { chart_height, chart_top, pixels, width, x_of }
 import ./lineups
 import ./plan { Course, Lineup, Plan }
-import ./quantity { time_text }
-import ./report
 import ./scenery
 import ./stretch_signs
 import ./tally
 
-const caption_top = 58
-const caption_size = 13
-const caption_line_height = 19
 const lane_gap = 14
 
 data Lane { course: Course, lineup: Lineup, card: Card }
@@ -52,13 +45,10 @@ pub fn svg(contest: Contest, playback: Playback) -> Text {
   most_emptied = runs.map(run => run.emptied.last()).max() else panic("one lineup is recommended")
   signs = stretch_signs.signs(plan.course)
   names = labels.choose(plan.crew)
-  caption = caption_lines(contest, playback)
-  legend_top = caption_top + caption.size * caption_line_height + 8
-  (key, key_height) = keys.of_crew(plan.crew, names, legend_top)
-  (changes_key, changes_height) = keys.of_changes(plan, names, legend_top + key_height)
+  (head, head_height) = header.draw(contest, names, playback)
   changes = change_lines.draw(plan, playback.shown)
 
-  var top = legend_top + key_height + changes_height
+  var top = head_height
   var lanes = List<Html>()
   for i, run in runs {
     flags = labels.flags(run.actors.map(actor => names[actor.person]))
@@ -82,50 +72,15 @@ pub fn svg(contest: Contest, playback: Playback) -> Text {
   }
 
   picture: Html = """
-    <svg xmlns="http://www.w3.org/2000/svg" width="{width}" height="{top}" viewBox="0 0 {width} {top}" font-family="system-ui, sans-serif" font-size="{caption_size}" fill="#1e293b">
-    <title>The self-balancing bucket chain</title>
+    <svg xmlns="http://www.w3.org/2000/svg" width="{width}" height="{top}" viewBox="0 0 {width} {top}" font-family="system-ui, sans-serif" font-size="{layout.font_size}" fill="#1e293b">
+    <title>{header.title}</title>
     <rect width="{width}" height="{top}" fill="#eef2f6"/>
     {time_so_far(playback)}
     {tally.windows()}
-    {heading(caption)}
-    {key}{changes_key}
+    {head}
     {lanes}</svg>
     """
   picture.xml() + "\n"
-}
-
-fn caption_lines(contest: Contest, playback: Playback) -> List<Text> {
-  part = if playback.shown < contest.plan.time {
-    "The first {time_text(playback.shown)} is shown"
-  } else {
-    "Shown"
-  }
-
-  // No-break spaces keep each place with its unit while the caption is wrapped.
-  starts = report.starts_line(contest.plan.course).replace(" m", "\u{a0}m")
-  caption = """
-    {report.summary(contest)} {part} at {playback.speed}× speed.
-    {starts}Each handover leaves a mark in the giver's color.
-    Time runs down each chart, so a straight line is a point that has settled.
-    People at one spot are drawn side by side. Marks show the true spots.
-    """
-  wrapping
-    .at_spaces(caption, F64(width - 2 * margin), word => F64(text_width(word, caption_size)))
-    .map(line => line.replace("\u{a0}", " "))
-}
-
-fn heading(caption: [Text]) -> Html {
-  var lines = List<Html>()
-  for i, line in caption {
-    lines.push(
-      "<text x=\"{margin}\" y=\"{caption_top + i * caption_line_height}\" fill=\"#475569\">{line}</text>\n"
-    )
-  }
-
-  """
-    <text x="{margin}" y="36" font-size="22" font-weight="700">The self-balancing bucket chain</text>
-    {lines}
-    """
 }
 
 fn scene(plan: Plan, run: Film, flags: [Flag], playback: Playback) -> Html {

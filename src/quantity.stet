@@ -38,7 +38,9 @@ pub fn read_time(text: Str) -> Time? {
 fn plain(count: Int) -> Text { Thousandths.units(count).text().without_trailing_zeros() }
 
 // A distance as it was entered.
-pub fn distance_text(at: Position) -> Text { "{plain(at / nanometers_per_millimeter)} m" }
+pub fn distance_text(at: Position, before_unit: Str = " ") -> Text {
+  "{plain(at / nanometers_per_millimeter)}{before_unit}m"
+}
 
 // A distance that was measured.
 pub fn rounded_distance_text(at: Position, decimals: Decimals = 1) -> Text {

@@ -38,11 +38,14 @@ pub fn summary(contest: Contest) -> Text {
 }
 
 // It's empty if the plan doesn't say where people start.
-pub fn starts_line(course: Course) -> Text {
-  if course.starts.is_empty() { "" } else { "Starting places: {places_text(course.starts)}\n" }
+pub fn starts_line(course: Course, before_unit: Str = " ") -> Text {
+  if course.starts.is_empty() { return "" }
+  "Starting places: {places_text(course.starts, before_unit)}\n"
 }
 
-fn places_text(places: [Position]) -> Text { places.map(at => distance_text(at)).join(", ") }
+fn places_text(places: [Position], before_unit: Str = " ") -> Text {
+  places.map(at => distance_text(at, before_unit)).join(", ")
+}
 
 fn names(trial: Trial) -> Text { trial.candidate.lineup.map(person => person.name).join(", ") }
 
