@@ -19,17 +19,21 @@ const note_drop = 17
 const corner_lines = 2
 const corner_gap = 16
 
-// A heading begins with its badge.
-table Kind    | badge: Str      | badge_color: Str | border: Str {
-  recommended | "Recommended:"  | "#15803d"        | "#16a34a"
-  other       | ""              | ""               | "#d5dde6"
-  stationed   | "With stations" | "#1d4ed8"        | "#60a5fa"
+data Badge { text: Text, color: Text }
+
+table Kind    | badge: Badge? | border: Str {
+  recommended | Badge { text: "Recommended:", color: "#15803d" } | "#16a34a"
+  other       | none          | "#d5dde6"
+  stationed   | Badge { text: "With stations", color: "#1d4ed8" } | "#60a5fa"
 }
+
+// One line of a heading. Only the first has a badge, which comes before its pieces.
+data Line { badge: Badge? = none, pieces: List<Text> = [] }
 
 pub type Card {
   kind: Kind,
-  heading: List<Text>,  // its lines
-  notes: List<Text>,    // a line each
+  heading: List<Line>,
+  notes: List<Text>,  // a line each
   delivered: Text,
   balance: Text,
 }
@@ -75,34 +79,41 @@ fn Card.of(kind: Kind, lead: [Text], trial: Trial, notes: [Text], balance: Text)
   delivered = "{trial.delivered} delivered in {time_text(trial.time)}"
   corner = max(text_width(delivered, heading_size), text_width(balance, note_size)) + corner_gap
 
-  badge: List<Text> = if kind is :other { [] } else { [kind.badge] }
   names = listed(trial.candidate.lineup.map(person => isolated(person.name)), "")
-  parts: List<List<Text>> = if lead.is_empty() { [badge + names] } else { [badge + lead, names] }
-  Card { kind, heading: wrap(parts, corner), notes, delivered, balance }
-}
-
-// Each part starts a line, and no piece is split. One that's too wide to go beside the corner goes
-// below it, even if that leaves a line empty.
-fn wrap(parts: [List<Text>], corner: Int) -> List<Text> {
-  var lines = List<List<Text>>()
-  for pieces in parts {
-    lines.push([])
-    for piece in pieces {
-      while not has_room(lines[lines.size - 1], lines.size <= corner_lines, piece, corner) {
-        lines.push([])
-      }
-
-      lines[lines.size - 1].push(piece)
-    }
+  var heading: List<Line> = [Line { badge: kind.badge }]
+  if not lead.is_empty() {
+    add_pieces(edit heading, lead, corner)
+    heading.push(Line {})
   }
 
-  lines.map(line => line.join(" "))
+  add_pieces(edit heading, names, corner)
+  Card { kind, heading, notes, delivered, balance }
 }
 
+// No piece is split. One that's too wide to go beside the corner goes below it, even if that leaves
+// a line empty.
+fn add_pieces(edit lines: List<Line>, pieces: [Text], corner: Int) {
+  for piece in pieces {
+    while not lines[lines.size - 1].has_room(piece, lines.size <= corner_lines, corner) {
+      lines.push(Line {})
+    }
+
+    lines[lines.size - 1].pieces.push(piece)
+  }
+}
+
+fn Line.is_empty(self) -> Bool { @badge is none and @pieces.is_empty() }
+
 // An empty line below the corner takes any piece, since no other line has more room.
-fn has_room(line: [Text], is_beside_corner: Bool, piece: Text, corner: Int) -> Bool {
-  spare = text_right - text_left - text_width((line + [piece]).join(" "), heading_size)
-  if is_beside_corner { spare >= corner } else { spare >= 0 or line.is_empty() }
+fn Line.has_room(self, piece: Text, is_beside_corner: Bool, corner: Int) -> Bool {
+  lead = if @badge is some(badge) { "{badge.text} " } else { "" }
+  spare = text_right - text_left - text_width(lead + (@pieces + [piece]).join(" "), heading_size)
+  if is_beside_corner { spare >= corner } else { spare >= 0 or @is_empty() }
+}
+
+fn Line.content(self) -> Html {
+  badge = @badge else return "{@pieces.join(" ")}"
+  "<tspan fill=\"{badge.color}\">{badge.text} </tspan>{@pieces.join(" ")}"
 }
 
 fn Card.note_baseline(self, i: Int) -> Int {
@@ -116,15 +127,8 @@ pub fn Card.draw(self, height: Int) -> Html {
   var lines = List<Html>()
   for i, line in @heading {
     if line.is_empty() { continue }
-    content: Html = if i == 0 and @kind is not :other {
-      badge = @kind.badge
-      "<tspan fill=\"{@kind.badge_color}\">{badge} </tspan>{line.trim_prefix(badge).trim_start()}"
-    } else {
-      "{line}"
-    }
-
     lines.push("""
-      <text x="{text_left}" y="{first_baseline + i * line_height}" font-size="{heading_size}" font-weight="700">{content}</text>
+      <text x="{text_left}" y="{first_baseline + i * line_height}" font-size="{heading_size}" font-weight="700">{line.content()}</text>
       """)
   }
 
