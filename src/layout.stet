@@ -17,7 +17,6 @@ pub const text_right = width - text_left
 // These are measured from a lane's ground, which is as far down as its labels need.
 pub const chart_top = 20
 pub const chart_height = 130
-pub const lane_bottom = 182
 
 const palette: List<Text> = [
   "#d1495b", "#2a9d8f", "#7b52ab", "#d98a00", "#3d5a80",

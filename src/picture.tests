@@ -1,6 +1,7 @@
 // Reads the marks and dots back out of the SVG, measures them against the chart's own frame, and
 // compares them with the run that the report is made from.
 import ./chain
+import ./layout
 import ./lineups
 import ./plan { Course, Lineup, Person, Position, Stretch, Time }
 import ./samples { change, meters, walker }
