@@ -8,7 +8,7 @@ import ./picture
 import ./plan { Course, Percent, Person, Plan, Position, Speed, Stretch }
 import ./plan_file
 import ./quantity { clock_text, distance_text, speeds_text }
-import ./samples { change, classroom, compared, crowded, meters, scattered }
+import ./samples { change, meters, saved_plan, saved_report }
 import ./viewer { Area, Label, Panel, View }
 
 // A picture, and the contest that it should show.
@@ -24,7 +24,7 @@ fn Drawn.trials(self) -> List<Trial> {
   @contest.highlights() + @contest.stationed.map(each => each.trial)
 }
 
-fn draw_crowded(name: Str) -> Drawn { draw(plan_file.parse(crowded("{name}.plan"))) }
+fn draw_saved(name: Str) -> Drawn { draw(plan_file.parse(saved_plan(name))) }
 
 table Alphabet | letters: Str {
   ordinary     | "lexandra de la Cruz"
@@ -108,7 +108,9 @@ fn Sketch.plan(self) -> Plan {
 fn is_stretch(label: Label) -> Bool { label.color == "#92400e" }
 
 test "stretches that touch, overlap or lie at an end have clear labels" {
-  draw_crowded(each("landing", "twelve", "harbor", "flights")).expect_clear_stretches()
+  name =
+    each("stretches_touching", "names_twelve_alike", "stretches_at_both_ends", "stretches_twelve")
+  draw_saved(name).expect_clear_stretches()
 }
 
 // Each stretch has its whole label, right above a bracket of its own from its start to its end.
@@ -142,11 +144,12 @@ test "every stretch can be read, and shows where it starts and ends" (sketch: Sk
 fn is_on_figure(label: Label) -> Bool { label.figure is not none }
 
 test "long names stay clear of each other in a queue" {
-  draw_crowded(each("landing", "twelve", "north")).expect_clear_names()
+  name = each("stretches_touching", "names_twelve_alike", "names_too_long")
+  draw_saved(name).expect_clear_names()
 }
 
 test "names that fit are used, and a pole joins each raised one to its figure's head" {
-  lane = draw_crowded("landing").view.lanes[0]
+  lane = draw_saved("stretches_touching").view.lanes[0]
   labels = lane.labels.filter(is_on_figure)
   expect labels.map(label => label.text) == ["Benjamin", "Dominic", "Alexandra", "Charlotte"]
   poles = lane.shapes.filter(shape => shape.0 == "pole").map(shape => shape.1)
@@ -196,12 +199,12 @@ fn heading(lane: Panel) -> Text {
 }
 
 test "a long lineup's heading is the report's recommendation" {
-  name = each("twelve", "north")
-  expected = crowded("{name}.report")
+  name = each("names_twelve_alike", "names_too_long")
+  expected = saved_report(name)
     .lines()
     .first_where(line => line.starts_with("Recommended:"))
     .map(line => "{line}")
-  expect heading(draw_crowded(name).view.lanes[0]) == expected
+  expect heading(draw_saved(name).view.lanes[0]) == expected
 }
 
 fn Drawn.expect_whole_headings(self) {
@@ -276,12 +279,12 @@ fn first_places(lane: Panel) -> List<F64> {
 // The route runs from 120 to 880.
 test "in every lane, the figures set off from their starting places" {
   (name, places): (Str, List<F64>) = each(
-    ("spread", [120.0, 373.3, 626.7, 880.0]),
-    ("alone", [576.0]),
-    ("far_end", [854.0, 880.0]),
-    ("stations", [291.0, 466.8, 842.0]),
+    ("start_spread_out", [120.0, 373.3, 626.7, 880.0]),
+    ("start_alone", [576.0]),
+    ("start_at_far_end", [854.0, 880.0]),
+    ("start_with_stations", [291.0, 466.8, 842.0]),
   )
-  lanes = draw(plan_file.parse(scattered("{name}.plan"))).view.lanes
+  lanes = draw_saved(name).view.lanes
   expect not lanes.is_empty()
   for lane in lanes { expect first_places(lane) == places }
 }
@@ -291,7 +294,7 @@ fn warns_of_short_legs(lane: Panel) -> Bool {
 }
 
 test "someone whose leg has room stays between their posts, after three legs that don't" {
-  lane = draw(plan_file.parse(classroom("short_legs.plan"))).view.lanes[2]
+  lane = draw_saved("stations_short_legs").view.lanes[2]
   eli = lane.labels.first_where(label => label.figure == "Eli") else panic("he's in the crew")
   for (_, x) in eli.moves { expect 522.8 < x < 553.2 }
   expect warns_of_short_legs(lane)
@@ -299,7 +302,7 @@ test "someone whose leg has room stays between their posts, after three legs tha
 
 // Cleo's leg ends at 165.6.
 test "standing apart on the route comes before standing between posts" {
-  lane = draw(plan_file.parse(classroom("short_first_legs.plan"))).view.lanes[2]
+  lane = draw_saved("stations_short_first_legs").view.lanes[2]
   expect first_places(lane) == [120.0, 146.0, 172.0, 198.0]
   expect warns_of_short_legs(lane)
 }
@@ -355,7 +358,7 @@ test "each change is in the key, and is a labeled line across every chart" (sket
 }
 
 test "a change has no line if --show ends before it" {
-  plan = plan_file.parse(compared("three_changes.plan"))
+  plan = plan_file.parse(saved_plan("changes_three"))
   contest = Contest(plan, lineups.candidates(plan))
   (minutes, count) = each((4, 0), (5, 2), (19, 2), (20, 3))
   view = viewer.view(picture.svg(contest, Playback { shown: minutes * 60_000, speed: 6 }))
@@ -384,7 +387,14 @@ fn Drawn.expect_all_text_clear(self) {
 }
 
 test "the crowded plans' captions, counts and axes are clear too" {
-  draw_crowded(each("landing", "twelve", "harbor", "north", "flights")).expect_all_text_clear()
+  name = each(
+    "stretches_touching",
+    "names_twelve_alike",
+    "stretches_at_both_ends",
+    "names_too_long",
+    "stretches_twelve",
+  )
+  draw_saved(name).expect_all_text_clear()
 }
 
 test "no text prints over other text, or runs out of its lane or the picture" (sketch: Sketch) {

@@ -1,6 +1,6 @@
 // These tests run the real main on a simulated machine.
 import server/scenarios { CommandResult, read_file, run_command, write_file }
-import ./samples { classroom, compared, crowded, scattered }
+import ./samples { saved_plan, saved_plan_names, saved_report }
 import ./viewer
 
 const stairs: [u8] = embed "../examples/stairs.txt"
@@ -15,36 +15,28 @@ fn with_plan(plan: [u8], scene: fn()) {
   })
 }
 
-test "the example's report" with scenarios {
-  expected = """
-    4 people on 30 m for 10 min. Tried 24 lineups (every order).
-    Each lineup is listed from the source to the far end.
+// The options that a saved report was made with.
+table options_for(name: Str) -> Str {
+  "changes_three" or "changes_one_late" or "changes_two_late" => "--all"
+  "stations_win" or "start_at_far_end" or "start_with_stations" => "--all"
+  "start_in_a_queue" => "--show 1"
+  else               => ""
+}
 
-    Lineup               Delivered  Held up  Handover points
-    Ben, Dev, Ana, Cleo         36       1%  settled by 6:11  slowest first, most burdened first
-    Ana, Ben, Cleo, Dev         30      22%  still moving     as entered
-    Cleo, Ana, Dev, Ben         24      42%  still moving     fastest first
-
-    Recommended: Ben, Dev, Ana, Cleo
-    38 filled = 36 emptied + 2 being carried
-    3 other lineups delivered as many.
-
-    Ben to Dev   settled at 4.9 m by 5:35
-    Dev to Ana   settled at 12.2 m by 5:12
-    Ana to Cleo  settled at 17.8 m by 6:11
-
-    Saved the picture as bucket-chain.svg
-    """
-  with_plan(stairs, () => {
-    expect run_command("plan") == CommandResult { stdout: expected + "\n" }
+fn expect_saved_report(plan: [u8], name: Str) {
+  with_plan(plan, () => {
+    expect run_command("plan {options_for(name)}") == CommandResult { stdout: saved_report(name) }
   })
 }
 
-test "the reports of five crowded plans" with scenarios {
-  name = each("landing", "twelve", "harbor", "north", "flights")
-  with_plan(crowded("{name}.plan"), () => {
-    expect run_command("plan") == CommandResult { stdout: crowded("{name}.report") }
-  })
+test "each plan in test/plans gives its saved report" with scenarios {
+  name = each(saved_plan_names())
+  expect_saved_report(saved_plan(name), name)
+}
+
+test "so does each example" with scenarios {
+  (plan, name) = each((stairs, "example_stairs"), (tiring, "example_tiring"))
+  expect_saved_report(plan, name)
 }
 
 test "--all lists every lineup, and none beats the recommended one" with scenarios {
@@ -261,18 +253,6 @@ test "two people can change at one time, but one can't change twice" with scenar
   expect_refused(lines, "plan:9: Ana already changes at 2 min")
 }
 
-test "the reports of plans with changes or stations" with scenarios {
-  (name, command) = each(
-    ("three_changes", "plan --all"),
-    ("alone", "plan"),
-    ("twins", "plan"),
-    ("stations_win", "plan --all"),
-  )
-  with_plan(compared("{name}.plan"), () => {
-    expect run_command(command) == CommandResult { stdout: compared("{name}.report") }
-  })
-}
-
 test "a lineup that had settled before a late change hasn't in the table or its corner"
     with scenarios {
   with_plan(concat([stairs, "change: 599 s, Ben, loaded 0.4 m/s, empty 1 m/s\n"]), () => {
@@ -280,12 +260,6 @@ test "a lineup that had settled before a late change hasn't in the table or its 
     expect report.count("too few to tell") == 3 and not report.contains("%  settled")
     svg = read_file("bucket-chain.svg") else panic("it was saved")
     expect svg.count(">too few to tell, held up") == 3
-  })
-}
-
-test "the report of the example with a change and stations" with scenarios {
-  with_plan(tiring, () => {
-    expect run_command("plan") == CommandResult { stdout: compared("tiring.report") }
   })
 }
 
@@ -297,7 +271,7 @@ test "a station at the route's end is a mistake" with scenarios {
 }
 
 test "stations that deliver more only add their own sections to the report" with scenarios {
-  (command, plan) = (each("plan", "plan --all"), compared("stations_win.plan"))
+  (command, plan) = (each("plan", "plan --all"), saved_plan("stations_win"))
   with_plan(plan, () => {
     report = run_command(command).stdout
     expect report.contains("1 more than without stations")
@@ -321,19 +295,6 @@ test "each stations line has a lane after the others, with the report's results"
       "held up 27%",
     ]
     expect svg.contains(">113 delivered in 40 min<") and svg.contains(">held up 16%<")
-  })
-}
-
-test "the reports of plans with starting places" with scenarios {
-  (name, command) = each(
-    ("spread", "plan"),
-    ("alone", "plan"),
-    ("far_end", "plan --all"),
-    ("stations", "plan --all"),
-    ("source", "plan"),
-  )
-  with_plan(scattered("{name}.plan"), () => {
-    expect run_command(command) == CommandResult { stdout: scattered("{name}.report") }
   })
 }
 
@@ -367,44 +328,23 @@ test "only stations that move someone from their starting place say so" with sce
   })
 }
 
-test "more than six people are matched to their legs, and called the best of those tried"
-    with scenarios {
-  (name, lanes) = each(("seven", 1), ("seven_scattered", 3))
-  with_plan(classroom("{name}.plan"), () => {
-    expect run_command("plan") == CommandResult { stdout: classroom("{name}.report") }
+test "with more than six people, each stations lane says the best of those tried" with scenarios {
+  (name, lanes) = each(("stations_seven_people", 1), ("stations_seven_scattered", 3))
+  with_plan(saved_plan(name), () => {
+    expect run_command("plan").exit_code == 0
     svg = read_file("bucket-chain.svg") else panic("it was saved")
     expect svg.count(">the best of those tried") == lanes and not svg.contains("the best lineup")
   })
 }
 
-test "Arabic names are printed as they were entered" with scenarios {
-  with_plan(classroom("arabic.plan"), () => {
-    expect run_command("plan") == CommandResult { stdout: classroom("arabic.report") }
-  })
-}
-
-test "a late change doesn't take the recommendation from a lineup that had settled" with scenarios {
-  name = each("late_change", "late_changes")
-  with_plan(classroom("{name}.plan"), () => {
-    expect run_command("plan --all") == CommandResult { stdout: classroom("{name}.report") }
-  })
-}
-
 test "a crew that starts at one spot is drawn over 11 m, and the picture says why" with scenarios {
-  with_plan(classroom("queue.plan"), () => {
-    expect run_command("plan --show 1") == CommandResult { stdout: classroom("queue.report") }
+  with_plan(saved_plan("start_in_a_queue"), () => {
+    expect run_command("plan --show 1").exit_code == 0
     view = viewer.view(read_file("bucket-chain.svg") else panic("it was saved"))
 
     // The route runs from 120 to 880.
     figures = view.lanes[0].labels.filter(label => label.figure is not none)
     expect (figures[0].moves[0].1, figures[11].moves[0].1) == (594.0, 880.0)
     expect view.header.labels.any(label => label.text.contains("drawn side by side"))
-  })
-}
-
-test "the reports of plans with short legs" with scenarios {
-  name = each("short_legs", "short_first_legs")
-  with_plan(classroom("{name}.plan"), () => {
-    expect run_command("plan") == CommandResult { stdout: classroom("{name}.report") }
   })
 }

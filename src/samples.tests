@@ -11,31 +11,17 @@ pub fn change(time: Time, person: Person, loaded: Speed, empty: Speed) -> Change
   Change { time, person, speeds: Speeds { loaded, empty } }
 }
 
-const crowded_files = embed "../test/crowded/"
-const compared_files = embed "../test/compared/"
-const scattered_files = embed "../test/scattered/"
-const classroom_files = embed "../test/classroom/"
+// Each plan's name begins with its subject, and its report is beside it.
+const saved_files = embed "../test/plans/"
 
-// A plan whose picture has little room for its labels, or that plan's report.
-pub fn crowded(file: Str) -> Text {
-  (_, bytes) = crowded_files.first_where(each => each.0 == file) else panic("there's no {file}")
+fn saved_file(file: Str) -> Text {
+  (_, bytes) = saved_files.first_where(each => each.0 == file) else panic("there's no {file}")
   bytes.utf8_lossy()
 }
 
-// A plan with changes or stations, or that plan's report.
-pub fn compared(file: Str) -> Text {
-  (_, bytes) = compared_files.first_where(each => each.0 == file) else panic("there's no {file}")
-  bytes.utf8_lossy()
-}
+pub fn saved_plan(name: Str) -> Text { saved_file("{name}.plan") }
+pub fn saved_report(name: Str) -> Text { saved_file("{name}.report") }
 
-// A plan with starting places, or that plan's report.
-pub fn scattered(file: Str) -> Text {
-  (_, bytes) = scattered_files.first_where(each => each.0 == file) else panic("there's no {file}")
-  bytes.utf8_lossy()
-}
-
-// A plan whose report or picture could easily mislead a class, or that plan's report.
-pub fn classroom(file: Str) -> Text {
-  (_, bytes) = classroom_files.first_where(each => each.0 == file) else panic("there's no {file}")
-  bytes.utf8_lossy()
+pub fn saved_plan_names() -> List<Text> {
+  saved_files.filter_map(file => file.0.strip_suffix(".plan").map(name => "{name}"))
 }
