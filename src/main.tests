@@ -17,10 +17,13 @@ fn with_plan(plan: [u8], scene: fn()) {
 
 // The options that a saved report was made with.
 table options_for(name: Str) -> Str {
-  "changes_three" or "changes_one_late" or "changes_two_late" => "--all"
-  "stations_win" or "start_at_far_end" or "start_with_stations" => "--all"
-  "start_in_a_queue" => "--show 1"
-  else               => ""
+  "changes_three" or "changes_at_one_time"    => "--all"
+  "changes_one_late" or "changes_two_late"    => "--all"
+  "start_at_far_end" or "start_with_stations" => "--all"
+  "stations_win"                              => "--all"
+  "start_in_a_queue"                          => "--show 1"
+  "file_from_windows"                         => "-o class.svg --speed 10 --show 2"
+  else                                        => ""
 }
 
 fn expect_saved_report(plan: [u8], name: Str) {
@@ -107,16 +110,16 @@ test "handing out the first buckets at the source isn't settling there" with sce
 }
 
 test "a point that moves by a few centimeters is reported with two different ends" with scenarios {
-  plan = """
-    route: 3 m
-    time: 1 min
-    handover: 1 s
-    person: Ana, loaded 0.8 m/s, empty 2 m/s
-    person: Ben, loaded 0.9 m/s, empty 2 m/s
-    person: Cleo, loaded 1.5 m/s, empty 2 m/s
-    """
-  with_plan(plan, () => {
+  with_plan(saved_plan("settling_by_centimeters"), () => {
     expect run_command("plan").stdout.contains("still moving between 1.46 m and 1.51 m\n")
+  })
+}
+
+test "a longer time shows that a swing which a short run calls settled is widening" with scenarios {
+  (time, verdict) = each(("7 min", "settled by 0:39"), ("20 min", "still moving"))
+  with_plan(saved_plan("settling_in_a_short_run").replace("7 min", time), () => {
+    report = run_command("plan").stdout
+    expect report.lines().any(row => row.contains(verdict) and row.contains("fastest first"))
   })
 }
 
@@ -170,6 +173,15 @@ test "--show shortens the picture, and not the contest" with scenarios {
   })
 }
 
+test "-o, --speed and --show can be given together" with scenarios {
+  with_plan(saved_plan("file_from_windows"), () => {
+    expect run_command("plan -o class.svg --speed 10 --show 2").exit_code == 0
+    view = viewer.view(read_file("class.svg") else panic("it was saved"))
+    caption = view.header.labels.map(label => label.text).join(" ")
+    expect caption.contains("The first 2 min is shown at 10× speed.")
+  })
+}
+
 test "long names that begin alike keep their ends above the figures" with scenarios {
   with_plan(bunch(["Volunteer 1", "Volunteer 11"], "30 m", "1 min"), () => {
     expect run_command("plan").exit_code == 0
@@ -196,7 +208,8 @@ test "the picture never overwrites the plan, and one that can't be saved exits w
     }
 
     expect read_file("plan") == solo
-    expect run_command("plan -o no/such/folder.svg").exit_code == 3
+    unsaved = run_command("plan -o no/such/folder.svg")
+    expect (unsaved.exit_code, unsaved.stdout) == (3, "") and unsaved.stderr.contains("folder.svg")
   })
 }
 
@@ -235,6 +248,10 @@ fn expect_refused(lines: Str, message: Str) {
     expect run_command("plan")
       == CommandResult { exit_code: 1, stderr: "bucket-chain: {message}\n" }
   })
+}
+
+test "a lineup that leaves someone out is a mistake" with scenarios {
+  expect_refused("lineup: Ben, Cleo", "plan:7: this lineup leaves out Ana")
 }
 
 test "a change at the run's end is a mistake" with scenarios {
