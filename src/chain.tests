@@ -1,5 +1,5 @@
 import ./plan { Stretch }
-import ./samples { change, meters, walker }
+import ./samples { Walk, change, meters, walker, walkers }
 
 fn last_handover(chain: Chain, giver: Size) -> Position {
   handover = chain.handovers.last_where(each => each.giver == giver) else panic("there was none")
@@ -81,7 +81,6 @@ test "a job that's under way at a change ends on time" {
   expect run(course, [ana], 1999).filled == 0 and run(course, [ana], 2000).filled == 1
 }
 
-type Walk = Int where 300 <= it <= 3000
 type Crew = List<(Walk, Walk)> where 1 <= it.size <= 5
 type Second = Int where 1 <= it < 60
 
@@ -91,7 +90,7 @@ test "a change alters nothing before its time" (
   second: Second,
   speeds: Speeds,
 ) {
-  lineup = crew.map(((loaded, empty)) => walker(loaded, empty))
+  lineup = walkers(crew)
   plain = Course { length: meters(6), handover: 500, fill: 700, pour: 300 }
   time = second * 1000
   changes = [change(time, lineup[Int(who) % lineup.size], speeds.loaded, speeds.empty)]

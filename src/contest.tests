@@ -1,6 +1,6 @@
 import ./lineups
-import ./plan { Course, Lineup, Person, Stretch }
-import ./samples { change, meters, walker }
+import ./plan { Course, Lineup, Person, Speeds, Stretch }
+import ./samples { drawn_changes, meters, walker }
 
 fn contest_of(course: Course, time: Time, orders: [Lineup]) -> Contest {
   plan = Plan { course, crew: orders[0], time }
@@ -168,11 +168,11 @@ test "ties go by each lineup's latest period that can be judged, whenever the ch
   fill: Choice,
 ) {
   crew = crew_of(speeds)
-  changes = tiring.sorted_by(each => -each.0).map(((lateness, who, loaded, empty)) => {
-    time = 120_000 - 1000 * lateness * lateness
-    change(time, crew[who % 4], round_speeds[loaded], round_speeds[empty])
+  drawn = tiring.map(((lateness, who, loaded, empty)) => {
+    (lateness, u8(who), Speeds { loaded: round_speeds[loaded], empty: round_speeds[empty] })
   })
 
+  changes = drawn_changes(drawn, crew, lateness => 120_000 - 1000 * lateness * lateness)
   course = Course { length: meters(5), fill: 200 * fill, changes }
   plan = Plan { course, crew, time: 120_000 }
   candidates = lineups.candidates(plan)

@@ -1,6 +1,6 @@
 import ./layout { figure_width, route_left, route_width }
 import ./plan { Position, Stretch }
-import ./samples { meters, walker }
+import ./samples { Walk, meters, walker, walkers }
 
 // These two play a track as a browser does.
 fn Steps.at(self, time: Time) -> Int {
@@ -15,13 +15,12 @@ fn Glide.at(self, time: Time) -> F64 {
   from.1 + (to.1 - from.1) * F64(time - from.0) / F64(to.0 - from.0)
 }
 
-type Walk = Int where 300 <= it <= 3000
 type Crew = List<(Walk, Walk)> where 1 <= it.size <= 6
 
 test "at any moment, the film shows the chain's counts, and its people in order" (crew: Crew) {
   stairs = Stretch { name: "stairs", from: meters(4), to: meters(6), percent: 50 }
   course = Course { length: meters(12), stretches: [stairs], handover: 700, fill: 900, pour: 400 }
-  lineup = crew.map(((loaded, empty)) => walker(loaded, empty))
+  lineup = walkers(crew)
   film = record(course, lineup, 60_000)
 
   var chain = Chain(course, lineup)

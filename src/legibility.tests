@@ -5,10 +5,10 @@ import ./contest { Contest, Trial }
 import ./layout
 import ./lineups
 import ./picture
-import ./plan { Course, Percent, Person, Plan, Position, Speed, Stretch }
+import ./plan { Course, Percent, Person, Plan, Position, Speed, Speeds, Stretch }
 import ./plan_file
 import ./quantity { clock_text, distance_text, speeds_text }
-import ./samples { change, meters, saved_plan, saved_report }
+import ./samples { change, drawn_changes, meters, saved_plan, saved_report }
 import ./viewer { Area, Label, Panel, View }
 
 // A picture, and the contest that it should show.
@@ -59,10 +59,10 @@ type Meters = Int where 1 <= it <= 10_000
 // The legs between stations, in 500ths of the route. The last person has what's left.
 type Leg = Int where 1 <= it <= 38
 
-// Who changes, after how many quarters of a second, and to what. There are few times, so that
+// When someone changes, in quarters of a second, who, and to what. There are few times, so that
 // changes often share one.
 type Quarter = Int where 1 <= it < 20
-type Tiring = List<(u8, Quarter, Speed, Speed)> where it.size <= 6
+type Tiring = List<(Quarter, u8, Speeds)> where it.size <= 6
 
 // A starting place, in sevenths of the route, so that people often share one.
 type Seventh = Int where 0 <= it <= 7
@@ -93,10 +93,7 @@ fn Sketch.plan(self) -> Plan {
     stations.push(List.filled_by(crew.size - 1, i => Position(length / 500 * legs[..i + 1].sum())))
   }
 
-  changes = @tiring.sorted_by(each => each.1).map(((who, quarters, loaded, empty)) => {
-    change(250 * quarters, crew[Int(who) % crew.size], loaded, empty)
-  })
-
+  changes = drawn_changes(@tiring, crew, quarters => 250 * quarters)
   var course = Course { length, stretches, handover: 200, changes }
   if @starts is some(starts) {
     course.starts = starts[..crew.size].sorted().map(sevenths => Position(length * sevenths / 7))
@@ -406,7 +403,7 @@ test "14 people, 12 stretches and 6 changes can be read, with names of up to 50 
   var crew = List<(Spelling, Speed, Speed)>(), stretches = List<(Spelling, Spot, Spot, Percent)>()
   for i in 0..14 { crew.push((spelling, 9999 - 510 * i, 3333 + 410 * i)) }
   for i in 0..12 { stretches.push((spelling, i * 39 / 11, i * 39 / 11, 100)) }
-  tiring = List.filled_by(6, i => (u8(13 - i), Quarter(19), Speed(9999), Speed(9999)))
+  tiring = List.filled_by(6, i => (Quarter(19), u8(13 - i), Speeds { loaded: 9999, empty: 9999 }))
   drawn = draw(Sketch { crew, stretches, route: 2, legs: [1; 13], tiring }.plan())
   drawn.expect_changes(5000)
   drawn.expect_clear_stretches()

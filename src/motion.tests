@@ -1,7 +1,7 @@
 // Compares the chain with a plain model that takes one tick at a time, and calls none of its code.
 import ./chain { Handover }
 import ./plan { Person, Speeds, Stretch }
-import ./samples { change, meters, walker }
+import ./samples { change, drawn_changes, meters, walker }
 
 // `busy` counts down the ticks that are left of a job.
 data Walker { at: Int = 0, has_bucket: Bool = false, busy: Int = 0 }
@@ -131,10 +131,7 @@ test "a run is the same as one that's taken tick by tick" (
   })
 
   lineup = [walker(first.0, first.1)] + others.map(((loaded, empty)) => walker(loaded, empty))
-  changes = tiring.sorted_by(each => each.0).map(((tenth, who, speeds)) => {
-    change(100 * tenth, lineup[Int(who) % lineup.size], speeds.loaded, speeds.empty)
-  })
-
+  changes = drawn_changes(tiring, lineup, tenth => 100 * tenth)
   course = Course {
     length: meters(1),
     stretches,

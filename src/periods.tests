@@ -1,6 +1,6 @@
 import ./chain { run }
 import ./plan { Speeds }
-import ./samples { change, meters, walker }
+import ./samples { Walk, change, drawn_changes, meters, walker, walkers }
 
 fn rate(delivered: Int, length: Time) -> Int {
   Period { from: 0, to: length }.hourly_rate(delivered)
@@ -41,17 +41,13 @@ test "changes that share a time begin one period" {
   expect periods[1].changes(course) == changes[..2]
 }
 
-type Walk = Int where 300 <= it <= 3000
 type Crew = List<(Walk, Walk)> where 1 <= it.size <= 4
 type Tens = Int where 1 <= it < 12
 type Tiring = List<(Tens, u8, Speeds)> where it.size <= 6
 
 test "each period has what a run that's stopped at its end adds" (crew: Crew, tiring: Tiring) {
-  lineup = crew.map(((loaded, empty)) => walker(loaded, empty))
-  changes = tiring.sorted_by(each => each.0).map(((tens, who, speeds)) => {
-    change(tens * 10_000, lineup[Int(who) % lineup.size], speeds.loaded, speeds.empty)
-  })
-
+  lineup = walkers(crew)
+  changes = drawn_changes(tiring, lineup, tens => tens * 10_000)
   course = Course { length: meters(2), handover: 200, fill: 300, pour: 100, changes }
   whole = run(course, lineup, 120_000)
   periods = split(course, whole.now)

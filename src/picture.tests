@@ -4,7 +4,7 @@ import ./chain
 import ./layout
 import ./lineups
 import ./plan { Course, Lineup, Person, Position, Stretch, Time }
-import ./samples { change, meters, walker }
+import ./samples { Walk, change, meters, walker }
 
 // A handover as a viewer reads it, in shares of the route and of the time that's shown.
 data Spot { color: Text, across: F64, when: F64 }
@@ -139,7 +139,6 @@ test "a starting place leaves no mark or dot" {
   expect expect_true_picture(plan, Playback { shown: 600_000, speed: 6 }) > 30
 }
 
-type Walk = Int where 300 <= it <= 3000
 type Crew = List<(Walk, Walk)> where 1 <= it.size <= 4
 type Millimeters = Int where 1000 <= it <= 20_000
 type Job = Int where 0 <= it <= 2000

@@ -48,15 +48,15 @@ test "two people settle with the slower one first, and not with the faster one f
 
 expect balance(points_after_an_hour([walker(800, 2000)])) == :alone
 
-type Walk = Int where 500 <= it <= 2000
-type Bunch = List<Walk> where 2 <= it.size <= 14
+type Pace = Int where 500 <= it <= 2000
+type Bunch = List<Pace> where 2 <= it.size <= 14
 type Job = Int where 0 <= it <= 1000
 
 // When nobody can get away from the person behind, the crew goes up and down the route together,
 // and every pair hands over near both of its ends. The run could be stopped after any step.
 test "a crew that travels in a bunch has no settled point, whenever it's stopped" (
   loaded: Bunch,
-  empty: Walk,
+  empty: Pace,
   jobs: (Job, Job, Job),
 ) {
   course = Course { length: meters(500), handover: jobs.0, fill: jobs.1, pour: jobs.2 }
