@@ -1,6 +1,7 @@
-import ./layout { figure_width, route_left, route_width }
+import ./layout { figure_width }
 import ./plan { Position, Stretch }
 import ./samples { Walk, meters, walker, walkers }
+import ./viewer { route_left, route_pixels, route_right, route_width }
 
 // These two play a track as a browser does.
 fn Steps.at(self, time: Time) -> Int {
@@ -35,7 +36,7 @@ test "at any moment, the film shows the chain's counts, and its people in order"
       }
 
       // At worst, a figure has made room for everyone else.
-      true_place = layout.x_of(course, chain.workers[i].at)
+      true_place = viewer.x_of(chain.workers[i].at, course.length)
       expect (actor.x.at(time) - true_place).abs() <= figure_width * F64(lineup.size - 1) + 0.06
     }
   }
@@ -50,7 +51,7 @@ test "a large crew's figures stay in order, and on the route" {
   for time in 0..=20_000 by 250 {
     places = film.actors.map(actor => actor.x.at(time))
     for i in 1..size { expect places[i - 1] < places[i] }
-    expect route_left - 0.06 <= places[0] and places[size - 1] <= route_left + route_width + 0.06
+    expect route_left - 0.06 <= places[0] and places[size - 1] <= route_right + 0.06
   }
 }
 
@@ -81,7 +82,7 @@ test "with stations, the outer figures still go right up to the tap and the tank
   stations: List<Position> = each([meters(5)], [meters(5), meters(5) + 1])
   course = Course { length: meters(10), stations, fill: 2000, pour: 2000 }
   actors = record(course, List.filled(stations.size + 1, walker(1000, 2000)), 20_000).actors
-  expect (actors[0].x.at(1000), actors[stations.size].x.at(13_000)) == (120.0, 880.0)
+  expect (actors[0].x.at(1000), actors[stations.size].x.at(13_000)) == (route_left, route_right)
 }
 
 // Whether a figure can stand in each of these ranges, in order and `gap` apart.
@@ -91,7 +92,7 @@ fn can_stand(ranges: [(Int, Int)], gap: Int) -> Bool {
   }
 }
 
-// Legs are in pixels, of which the route has 760. They're often just over or under a figure wide.
+// Legs are in pixels. They're often just over or under a figure wide.
 const leg_widths: List<Int> = [1, 4, 13, 19, 20, 25, 26, 27, 39]
 
 type Width = Int where 0 <= it < 9
@@ -106,9 +107,9 @@ test "everyone whose leg has room stays in it, if the crew can then stand apart 
 ) {
   var legs = widths.map(width => leg_widths[width])
   size = legs.size + 1
-  legs.insert(Int(long_leg) % size, 760 - legs.sum())
-  gap = min(26 * size, 380)
-  var ranges = List.filled(size, (0, 760 * size))
+  legs.insert(Int(long_leg) % size, route_pixels - legs.sum())
+  gap = min(26 * size, route_pixels / 2)
+  var ranges = List.filled(size, (0, route_pixels * size))
   for i, leg in legs {
     var tighter = copy ranges
     tighter[i] = (legs[..i].sum() * size, legs[..i + 1].sum() * size)
@@ -117,12 +118,12 @@ test "everyone whose leg has room stays in it, if the crew can then stand apart 
 
   unit = meters(pixel) / 1000
   stations = List.filled_by(size - 1, i => Position(legs[..i + 1].sum() * unit))
-  course = Course { length: 760 * unit, stations, handover: 100 }
+  course = Course { length: route_pixels * unit, stations, handover: 100 }
   film = record(course, List.filled(size, walker(2000, 3000)), 20_000)
   expect film.emptied.last() > 0
   for i, actor in film.actors {
     for (time, x) in actor.x.keys {
-      expect F64(ranges[i].0) - 0.001 <= (x - 120.0) * F64(size) <= F64(ranges[i].1) + 0.001
+      expect F64(ranges[i].0) - 0.001 <= (x - route_left) * F64(size) <= F64(ranges[i].1) + 0.001
       if i > 0 {
         expect x - film.actors[i - 1].x.at(time) >= F64(gap) / F64(size) - 0.06
       }

@@ -9,7 +9,9 @@ import ./plan { Course, Percent, Person, Plan, Position, Speed, Speeds, Stretch 
 import ./plan_file
 import ./quantity { clock_text, distance_text, speeds_text }
 import ./samples { change, drawn_changes, meters, saved_plan, saved_report }
-import ./viewer { Area, Label, Panel, View }
+import ./viewer {
+  Area, Label, Panel, View, is_on_figure, route_left, route_pixels, route_right, x_of,
+}
 
 // A picture, and the contest that it should show.
 data Drawn { contest: Contest, view: View }
@@ -116,7 +118,7 @@ fn Drawn.expect_clear_stretches(self) {
   for lane in @view.lanes {
     expect lane.faults(is_stretch) == []
     labels = lane.labels.filter(is_stretch)
-    brackets = lane.shapes.filter(shape => shape.0 == "bracket").map(shape => shape.1)
+    brackets = lane.areas(:bracket)
     expect labels.size == course.stretches.size and brackets.size == labels.size
     for stretch in course.stretches {
       i = labels.find_where(label => label.text == "{stretch.name} {stretch.percent}%")
@@ -125,7 +127,7 @@ fn Drawn.expect_clear_stretches(self) {
       expect area.left <= (bracket.left + bracket.right) / 2.0 <= area.right
       expect 0.0 <= bracket.top - area.bottom <= 2.0
       for (x, at) in [(bracket.left, stretch.from), (bracket.right, stretch.to)] {
-        expect (x - 120.0 - 760.0 * F64(at) / F64(course.length)).abs() <= 0.051
+        expect (x - x_of(at, course.length)).abs() <= 0.051
       }
 
       expect not lane.labels.any(label => label.area.touches(bracket))
@@ -138,8 +140,6 @@ test "every stretch can be read, and shows where it starts and ends" (sketch: Sk
   draw(sketch.plan()).expect_clear_stretches()
 }
 
-fn is_on_figure(label: Label) -> Bool { label.figure is not none }
-
 test "long names stay clear of each other in a queue" {
   name = each("stretches_touching", "names_twelve_alike", "names_too_long")
   draw_saved(name).expect_clear_names()
@@ -147,9 +147,9 @@ test "long names stay clear of each other in a queue" {
 
 test "names that fit are used, and a pole joins each raised one to its figure's head" {
   lane = draw_saved("stretches_touching").view.lanes[0]
-  labels = lane.labels.filter(is_on_figure)
+  labels = lane.figures()
   expect labels.map(label => label.text) == ["Benjamin", "Dominic", "Alexandra", "Charlotte"]
-  poles = lane.shapes.filter(shape => shape.0 == "pole").map(shape => shape.1)
+  poles = lane.areas(:pole)
   expect poles.size == 3
   for i, pole in poles {
     expect 0.0 <= pole.top - labels[i].area.bottom <= 2.0 and pole.bottom >= labels[3].area.bottom
@@ -168,7 +168,7 @@ fn Drawn.expect_clear_names(self) {
   for i, trial in @trials() {
     lane = @view.lanes[i]
     expect lane.faults(is_on_figure) == []
-    labels = lane.labels.filter(is_on_figure)
+    labels = lane.figures()
     expect Set.of(labels.map(label => label.text)).size == trial.candidate.lineup.size
     for place, person in trial.candidate.lineup {
       label = labels[place]
@@ -228,12 +228,11 @@ fn Drawn.expect_posts(self) {
   plan = @contest.plan
   wanted = @contest.highlights().map(_ => List<Position>()) + plan.stations
   for i, lane in @view.lanes {
-    posts = lane.shapes.filter(shape => shape.0 == "post").map(shape => shape.1)
+    posts = lane.areas(:post)
     expect posts.size == wanted[i].size
     for j, post in posts {
-      expect (post.left - 120.0 - 760.0 * F64(wanted[i][j]) / F64(plan.course.length)).abs()
-        <= 0.051
-      expect lane.labels.filter(is_on_figure).all(label => label.area.bottom <= post.top - 5.0)
+      expect (post.left - x_of(wanted[i][j], plan.course.length)).abs() <= 0.051
+      expect lane.figures().all(label => label.area.bottom <= post.top - 5.0)
     }
   }
 }
@@ -243,7 +242,7 @@ test "each station has a post in its own lane, below the figures' labels" (sketc
 }
 
 fn Drawn.expect_starts_listed(self) {
-  lines = @view.header.labels.map(label => label.text)
+  lines = @view.header.texts()
   listed = lines.join(" ").cut_text("Starting places: ").1.map(rest => "{rest.cut_text(" Each").0}")
   places = @contest.plan.course.starts.map(at => distance_text(at))
   if places.is_empty() { expect listed is none } else { expect listed == places.join(", ") }
@@ -268,22 +267,16 @@ test "the text at the top of every picture explains queues" (sketch: Sketch) {
   })
 }
 
-// Where each figure is as the loop begins.
-fn first_places(lane: Panel) -> List<F64> {
-  lane.labels.filter(is_on_figure).map(label => label.moves[0].1)
-}
-
-// The route runs from 120 to 880.
 test "in every lane, the figures set off from their starting places" {
   (name, places): (Str, List<F64>) = each(
-    ("start_spread_out", [120.0, 373.3, 626.7, 880.0]),
+    ("start_spread_out", [route_left, 373.3, 626.7, route_right]),
     ("start_alone", [576.0]),
-    ("start_at_far_end", [854.0, 880.0]),
+    ("start_at_far_end", [854.0, route_right]),
     ("start_with_stations", [291.0, 466.8, 842.0]),
   )
   lanes = draw_saved(name).view.lanes
   expect not lanes.is_empty()
-  for lane in lanes { expect first_places(lane) == places }
+  for lane in lanes { expect lane.first_places() == places }
 }
 
 fn warns_of_short_legs(lane: Panel) -> Bool {
@@ -300,7 +293,7 @@ test "someone whose leg has room stays between their posts, after three legs tha
 // Cleo's leg ends at 165.6.
 test "standing apart on the route comes before standing between posts" {
   lane = draw_saved("stations_short_first_legs").view.lanes[2]
-  expect first_places(lane) == [120.0, 146.0, 172.0, 198.0]
+  expect lane.first_places() == [route_left, 146.0, 172.0, 198.0]
   expect warns_of_short_legs(lane)
 }
 
@@ -310,7 +303,7 @@ test "just the lanes with a leg that's narrower than a figure warn of it" (sketc
   var expected = drawn.contest.highlights().map(_ => false)
   for stations in drawn.contest.plan.stations {
     ends = [Position(0)] + stations + [Position(length)]
-    expected.push(any i in 1..ends.size { 760 * (ends[i] - ends[i - 1]) < 26 * length })
+    expected.push(any i in 1..ends.size { route_pixels * (ends[i] - ends[i - 1]) < 26 * length })
   }
 
   expect drawn.view.lanes.map(warns_of_short_legs) == expected
@@ -322,7 +315,7 @@ fn is_change(label: Label) -> Bool { label.text.starts_with("change ") }
 // label beside the chart, in the same order.
 fn Drawn.expect_changes(self, shown: Int) {
   plan = @contest.plan
-  key = @view.header.labels.map(label => label.text).join(" ")
+  key = @view.header.texts().join(" ")
   for i, each in plan.course.changes {
     (_, some(rest)) = key.cut_text("Change {i + 1} at {clock_text(each.time)}: ")
       else panic("the key lacks change {i + 1}")
@@ -332,7 +325,7 @@ fn Drawn.expect_changes(self, shown: Int) {
 
   wanted = plan.course.changes.filter(each => each.time <= shown)
   for lane in @view.lanes {
-    lines = lane.shapes.filter(shape => shape.0 == "change").map(shape => shape.1)
+    lines = lane.areas(:change)
     labels = lane.labels.filter(is_change)
     expect lines.size == wanted.size and labels.size == wanted.size
     zero = lane.labels.first_where(label => label.text == "0:00") else panic("time starts there")
@@ -340,8 +333,9 @@ fn Drawn.expect_changes(self, shown: Int) {
     // A time's baseline is 4 pixels below its line.
     chart_top = zero.area.top + zero.size - 4.0
     for i, line in lines {
-      expect (line.left, line.right) == (120.0, 880.0)
-      expect (line.top - chart_top - 130.0 * F64(wanted[i].time) / F64(shown)).abs() <= 0.051
+      expect (line.left, line.right) == (route_left, route_right)
+      depth = viewer.chart_height * F64(wanted[i].time) / F64(shown)
+      expect (line.top - chart_top - depth).abs() <= 0.051
       expect labels[i].text == "change {i + 1}" and labels[i].area.left > line.right
       expect labels[i].color == layout.color(plan.crew, wanted[i].person)
       if i > 0 { expect labels[i - 1].area.top < labels[i].area.top }

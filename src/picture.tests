@@ -5,64 +5,34 @@ import ./layout
 import ./lineups
 import ./plan { Course, Lineup, Person, Position, Stretch, Time }
 import ./samples { Walk, change, meters, walker }
+import ./viewer { Area, Panel }
 
 // A handover as a viewer reads it, in shares of the route and of the time that's shown.
 data Spot { color: Text, across: F64, when: F64 }
 
-// The text after each `opening`, up to the next one.
-fn after_each(text: Str, opening: Str) -> List<Str> { copy text.split_text(opening).list()[1..] }
-
-fn between(text: Str, opening: Str, closing: Str) -> Str {
-  (_, some(rest)) = text.cut_text(opening) else panic("there's no {opening}")
-  rest.cut_text(closing).0
+fn chart_of(lane: Panel) -> Area {
+  [chart] = lane.areas(:chart) else panic("a lane has one chart")
+  chart
 }
 
-fn number(text: Str) -> F64 { text.to_float() else panic("{text} isn't a number") }
+fn share_across(chart: Area, x: F64) -> F64 { (x - chart.left) / (chart.right - chart.left) }
 
-fn attribute(tag: Str, name: Str) -> F64 { number(between(tag, " {name}=\"", "\"")) }
-
-data Frame { left: F64, width: F64, height: F64 }
-
-fn chart_frame(lane: Str) -> Frame {
-  tag = lane.lines().first_where(line => line.contains(`fill="#f8fafc"`)) else panic("it has one")
-  Frame {
-    left: attribute(tag, "x"),
-    width: attribute(tag, "width"),
-    height: attribute(tag, "height"),
-  }
+fn mark_spots(lane: Panel, playback: Playback) -> List<Spot> {
+  chart = chart_of(lane)
+  lane.marks.map(mark => Spot {
+    color: mark.color,
+    across: share_across(chart, mark.x),
+    when: mark.seconds * 1000.0 * F64(playback.speed) / F64(playback.shown),
+  })
 }
 
-fn marks(lane: Str, playback: Playback) -> List<Spot> {
-  frame = chart_frame(lane)
-  var spots = List<Spot>()
-  for group in after_each(lane, `<g stroke="`) {
-    for mark in after_each(group, `<path class="mark"`) {
-      seconds = number(between(mark, `keyTimes="0;`, ";")) * number(between(mark, `dur="`, "s"))
-      spots.push(Spot {
-        color: group.cut('"').0,
-        across: (number(between(mark, `d="M`, " ")) - frame.left) / frame.width,
-        when: seconds * 1000.0 * F64(playback.speed) / F64(playback.shown),
-      })
-    }
-  }
-
-  spots
-}
-
-fn dots(lane: Str) -> List<Spot> {
-  frame = chart_frame(lane)
-  var spots = List<Spot>()
-  for group in after_each(lane, `<g fill="`) {
-    for dot in after_each(group.cut_text("</g>").0, "<circle") {
-      spots.push(Spot {
-        color: group.cut('"').0,
-        across: (attribute(dot, "cx") - frame.left) / frame.width,
-        when: attribute(dot, "cy") / frame.height,
-      })
-    }
-  }
-
-  spots
+fn dot_spots(lane: Panel) -> List<Spot> {
+  chart = chart_of(lane)
+  lane.dots.map(dot => Spot {
+    color: dot.color,
+    across: share_across(chart, dot.x),
+    when: (dot.y - chart.top) / (chart.bottom - chart.top),
+  })
 }
 
 // The handovers of the whole run that fall in the time shown, pair by pair.
@@ -77,19 +47,19 @@ fn true_spots(plan: Plan, course: Course, lineup: Lineup, shown: Time) -> List<S
     })
 }
 
-// A place is written to a tenth of a pixel, in a chart of 760 by 130.
+// A place is written to a tenth of a pixel.
 fn expect_same(drawn: [Spot], expected: [Spot]) {
   expect drawn.map(spot => spot.color) == expected.map(spot => spot.color)
   for i, spot in drawn {
-    expect (spot.across - expected[i].across).abs() * 760.0 <= 0.051
-    expect (spot.when - expected[i].when).abs() * 130.0 <= 0.051
+    expect (spot.across - expected[i].across).abs() * viewer.route_width <= 0.051
+    expect (spot.when - expected[i].when).abs() * viewer.chart_height <= 0.051
   }
 }
 
 // Returns how many handovers there were to check.
 fn expect_true_picture(plan: Plan, playback: Playback) -> Int {
   contest = Contest(plan, lineups.candidates(plan))
-  lanes = after_each(svg(contest, playback), `<g class="lane"`).map(lane => "{lane}")
+  lanes = viewer.view(svg(contest, playback)).lanes
   runs = contest.highlights().map(trial => (plan.course, trial))
     + contest.stationed.map(each => (each.course, each.trial))
   expect lanes.size == runs.size
@@ -97,8 +67,8 @@ fn expect_true_picture(plan: Plan, playback: Playback) -> Int {
   var checked = 0
   for i, (course, trial) in runs {
     expected = true_spots(plan, course, trial.candidate.lineup, playback.shown)
-    expect_same(marks(lanes[i], playback), expected)
-    expect_same(dots(lanes[i]), expected)
+    expect_same(mark_spots(lanes[i], playback), expected)
+    expect_same(dot_spots(lanes[i]), expected)
     checked += expected.size
   }
 
@@ -162,22 +132,19 @@ type Part = Int where 0 <= it <= 6
 type Name = List<Part> where 1 <= it.size <= 5
 type Names = List<Name> where 1 <= it.size <= 4
 
-fn texts_after(text: Str, tag: Str) -> List<Text> {
-  after_each(text, tag).map(rest => "{rest.cut('<').0}")
-}
-
 fn are_distinct(labels: [Text]) -> Bool { Set.of(labels).size == labels.size }
 
-test "no two people have the same label, in the legend or in a lane" (drawn: Names) {
+test "no two people have the same label, in the key or in a lane" (drawn: Names) {
   names = Set.of(drawn.map(parts => parts.map(part => name_parts[part]).join(""))).keys()
   crew = names.map(name => Person { ..walker(1000, 2000), name })
   plan = Plan { course: Course { length: meters(10) }, crew, time: 1000 }
-  picture = svg(Contest(plan, lineups.candidates(plan)), Playback { shown: 1000, speed: 1 })
+  contest = Contest(plan, lineups.candidates(plan))
+  view = viewer.view(svg(contest, Playback { shown: 1000, speed: 1 }))
 
-  in_legend = texts_after(picture, `<tspan font-weight="700" fill="#1e293b">`)
-  expect in_legend.size == crew.size and are_distinct(in_legend)
-  for lane in after_each(picture, `<g class="lane"`) {
-    on_figures = texts_after(lane, `stroke="none">`)
+  in_key = view.header.labels.filter_map(label => label.lead)
+  expect in_key.size == crew.size and are_distinct(in_key)
+  for lane in view.lanes {
+    on_figures = lane.figures().map(label => label.text)
     expect on_figures.size == crew.size and are_distinct(on_figures)
   }
 }

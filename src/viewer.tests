@@ -1,6 +1,18 @@
-// Reads an SVG's text back as a viewer sees it: what it says, and where it is as the picture plays.
+// Reads an SVG back as a viewer sees it: what it says and shows, and where that is as it plays.
 // It shares no code with the drawing, and assumes that figures are at their full size.
 import unicode
+
+// Where the tests expect the route, and how tall they expect a chart to be, in pixels.
+pub const route_left = 120.0
+pub const route_pixels = 760
+pub const route_width = F64(route_pixels)
+pub const route_right = route_left + route_width
+pub const chart_height = 130.0
+
+// Where a place should be drawn, on a route of this length.
+pub fn x_of(at: Int, route_length: Int) -> F64 {
+  route_left + route_width * F64(at) / F64(route_length)
+}
 
 pub data Area { left: F64, right: F64, top: F64, bottom: F64 }
 
@@ -9,6 +21,7 @@ pub type Moves = List<(F64, F64)>
 
 pub data Label {
   text: Text,
+  lead: Text?,  // the start of its text, if that has a style of its own
   size: F64,
   color: Text,
   area: Area,
@@ -16,10 +29,43 @@ pub data Label {
   figure: Text?,  // the name of the person whom it moves with
 }
 
-// A lane, or what's above the lanes. `shapes` has each straight path that has a class.
-pub data Panel { frame: Area, labels: List<Label> = [], shapes: List<(Text, Area)> = [] }
+// A handover's mark on the route, which appears this many seconds into the loop.
+pub data Mark { color: Text, x: F64, seconds: F64 }
 
-pub data View { header: Panel, lanes: List<Panel>, height: F64 }
+// A handover's dot in a chart.
+pub data Dot { color: Text, x: F64, y: F64 }
+
+pub type Shape = chart | bracket | seam | post | pole | change
+
+// A lane, or what's above the lanes.
+pub data Panel {
+  frame: Area,
+  labels: List<Label> = [],
+  shapes: List<(Shape, Area)> = [],
+  marks: List<Mark> = [],
+  dots: List<Dot> = [],
+  counts: List<Int> = [],  // what each counter ends at
+}
+
+// `loops` has the seconds that each animation of the run takes.
+pub data View { header: Panel, lanes: List<Panel>, height: F64, loops: List<F64> }
+
+pub fn Panel.texts(self) -> List<Text> { @labels.map(label => label.text) }
+
+pub fn is_on_figure(label: Label) -> Bool { label.figure is not none }
+
+// Each figure's label, from the source.
+pub fn Panel.figures(self) -> List<Label> { @labels.filter(is_on_figure) }
+
+// Where each figure is as the loop begins.
+pub fn Panel.first_places(self) -> List<F64> { @figures().map(label => label.moves[0].1) }
+
+pub fn Panel.areas(self, shape: Shape) -> List<Area> {
+  @shapes.filter(each => each.0 == shape).map(each => each.1)
+}
+
+// What's between a < and its >, and the text that follows.
+data Tag { markup: Str, text: Str }
 
 // What an element passes on to those inside it.
 data Context {
@@ -27,9 +73,10 @@ data Context {
   y: F64 = 0.0,
   size: F64 = 16.0,
   color: Str = "",
+  stroke: Str = "",
   anchor: Str = "start",
   figure: Str? = none,
-  is_counter: Bool = false,
+  counter_row: F64? = none,  // in a counter, the y of the row that it ends at
 }
 
 fn attribute(tag: Str, name: Str) -> Str? { (try tag.cut_text(" {name}=\"").1).cut('"').0 }
@@ -88,14 +135,15 @@ fn Context.inside(self, tag: Str) -> Context {
     ..self,
     size: attribute(tag, "font-size").map(size => number(size)) else @size,
     color: attribute(tag, "fill") else @color,
+    stroke: attribute(tag, "stroke") else @stroke,
     anchor: attribute(tag, "text-anchor") else @anchor,
-    is_counter: @is_counter or attribute(tag, "class") == "counter",
   }
 
-  // An animation replaces the transform of these two.
-  if attribute(tag, "class") is some("worker" | "counter") { return inner }
-  if attribute(tag, "transform")?.strip_prefix("translate(") is some(rest) {
+  // An animation replaces the transform of a worker or a counter.
+  class = attribute(tag, "class")
+  if attribute(tag, "transform")?.strip_prefix("translate(") is some(rest) and class != "worker" {
     shift = rest.cut(')').0.words().map(word => number(word))
+    if class == "counter" { return Context { ..inner, counter_row: -shift[1] } }
     inner.x += shift[0]
     inner.y += shift[1]
   }
@@ -103,55 +151,106 @@ fn Context.inside(self, tag: Str) -> Context {
   inner
 }
 
+fn Context.rectangle(self, tag: Str) -> Area {
+  (left, top) = (@x + length(tag, "x"), @y + length(tag, "y"))
+  Area { left, right: left + length(tag, "width"), top, bottom: top + length(tag, "height") }
+}
+
+fn loop_seconds(animation: Str) -> F64 {
+  number(attribute(animation, "dur")?.strip_suffix("s") else panic("an animation has a length"))
+}
+
+// `tags` begins with the text's own, and runs to the end of the picture.
+fn Panel.read_text(edit self, tags: [Tag], here: Context, moves: Moves) {
+  tag = tags[0].markup
+  end = tags.find_where(each => each.markup == "/text") else panic("a text is closed")
+  text = visible(tags[..end].map(each => each.text).join("").trim())
+  if here.counter_row == length(tag, "y") {
+    @counts.push(text.to_int() else panic("a counter shows a number"))
+  }
+
+  // A counter shows one row at a time, in the first one's place. Its last is the widest.
+  is_counter = here.counter_row is not none
+  if is_counter and tags[end + 1].markup != "/g" { return }
+  baseline = here.y + if is_counter { 0.0 } else { length(tag, "y") }
+  @labels.push(Label {
+    text,
+    lead: if tags[1].markup.starts_with("tspan") { visible(tags[1].text) } else { none },
+    size: here.size,
+    color: here.color,
+    area: text_area(text, here.x + length(tag, "x"), baseline, here.size, here.anchor),
+    moves: if here.figure is none { [(0.0, 0.0), (1.0, 0.0)] } else { moves },
+    figure: here.figure,
+  })
+}
+
+// `tags` begins with the path's own. A seam is the only white one.
+fn Panel.read_path(edit self, tags: [Tag], here: Context) {
+  path = attribute(tags[0].markup, "d") else panic("a path goes somewhere")
+  class = attribute(tags[0].markup, "class")
+  if class == "mark" {
+    animation = tags[1].markup
+    share = attribute(animation, "keyTimes")?.split(';').get(1) else panic("a mark appears later")
+    x = here.x + number(path[1..].cut(' ').0)
+    @marks.push(Mark { color: here.stroke, x, seconds: number(share) * loop_seconds(animation) })
+  } else if class is some(name) {
+    shape = Shape.from_name(name) else panic("{name} is a new kind of path")
+    @shapes.push((shape, path_area(path, here.x, here.y)))
+  } else if here.stroke == "#fff" {
+    @shapes.push((:seam, path_area(path, here.x, here.y)))
+  }
+}
+
+// A dot is the only circle that takes its color from its group.
+fn Panel.read(edit self, tags: [Tag], here: Context, moves: Moves) {
+  tag = tags[0].markup
+  match tag.cut(' ').0 {
+    "text" => @read_text(tags, here, moves)
+    "path" => @read_path(tags, here)
+    "rect" if here.color == "#f8fafc" => @shapes.push((:chart, here.rectangle(tag)))
+    "circle" if attribute(tag, "fill") is none => @dots.push(Dot {
+      color: here.color,
+      x: here.x + length(tag, "cx"),
+      y: here.y + length(tag, "cy"),
+    })
+    else => {}
+  }
+}
+
 pub fn view(svg: Str) -> View {
-  // Each tag, with the text that follows it.
-  tags = svg.split('<').list()[1..].map(piece => (piece.cut('>').0, piece.cut('>').1 else ""))
-  height = length(tags[0].0, "height")
-  whole = Area { left: 0.0, right: length(tags[0].0, "width"), top: 0.0, bottom: height }
+  tags = svg.split('<').list()[1..].map(piece => {
+    Tag { markup: piece.cut('>').0, text: piece.cut('>').1 else "" }
+  })
+
+  whole = Context {}.rectangle(tags[0].markup)
   var panels: List<Panel> = [Panel { frame: whole }], open: List<Context> = [Context {}]
-  var moves: Moves = []
-  for i, (tag, _) in tags {
+  var moves: Moves = [], loops = List<F64>()
+  for i in 0..tags.size {
+    tag = tags[i].markup
     if tag.starts_with("/") {
       _ = open.pop()
       continue
     }
 
     var here = open[open.size - 1].inside(tag)
-    class = attribute(tag, "class")
-    if class == "lane" {
-      card = tags[i + 1].0
-      left = length(card, "x")
-      (right, bottom) = (left + length(card, "width"), here.y + length(card, "height"))
-      panels[0].frame.bottom = min(panels[0].frame.bottom, here.y)
-      panels.push(Panel { frame: Area { left, right, top: here.y, bottom } })
-    } else if class == "worker" {
-      moves = read_moves(tags[i + 1].0)
-      here.figure = tags[i + 2].1
-    } else if class is some(kind) and kind != "mark" and attribute(tag, "d") is some(path) {
-      panels[panels.size - 1].shapes.push((kind, path_area(path, here.x, here.y)))
-    } else if tag.starts_with("text ") {
-      count = tags[i..].find_where(each => each.0 == "/text") else panic("a text is closed")
-      text = visible(tags[i..i + count].map(each => each.1).join("").trim())
-
-      // A counter shows one row at a time, in the first one's place. Its last is the widest.
-      if not here.is_counter or tags[i + count + 1].0 == "/g" {
-        baseline = here.y + if here.is_counter { 0.0 } else { length(tag, "y") }
-        panels[panels.size - 1].labels.push(Label {
-          text,
-          size: here.size,
-          color: here.color,
-          area: text_area(text, here.x + length(tag, "x"), baseline, here.size, here.anchor),
-          moves: if here.figure is none { [(0.0, 0.0), (1.0, 0.0)] } else { moves },
-          figure: here.figure,
-        })
+    if attribute(tag, "keyTimes") is not none { loops.push(loop_seconds(tag)) }
+    match attribute(tag, "class") {
+      some("lane") => {
+        panels[0].frame.bottom = min(panels[0].frame.bottom, here.y)
+        panels.push(Panel { frame: here.rectangle(tags[i + 1].markup) })
       }
+      some("worker") => {
+        moves = read_moves(tags[i + 1].markup)
+        here.figure = tags[i + 2].text
+      }
+      else => panels[panels.size - 1].read(tags[i..], here, moves)
     }
 
     if not tag.ends_with("/") { open.push(here) }
   }
 
   lanes = panels.split_off(1)
-  View { header: panels[0], lanes, height }
+  View { header: panels[0], lanes, height: whole.bottom, loops }
 }
 
 fn shift_at(moves: Moves, share: F64) -> F64 {
@@ -203,7 +302,7 @@ test "a label is caught as it passes another between two keys, or walks out of i
     <svg width="300" height="90" font-size="10">
     <g class="lane" transform="translate(0 40)"><rect width="200" height="50"/>
     <g transform="translate(90 5)"><text y="20"><tspan>po</tspan>st</text></g>
-    <g class="worker"><animateTransform keyTimes="0;1" values="20 0;{end} 0"/><title>Ana</title>
+    <g class="worker"><animateTransform dur="9s" keyTimes="0;1" values="20 0;{end} 0"/><title>Ana</title>
     <text y="20" text-anchor="middle">Ana</text></g></g></svg>
     """
   expect view(svg).lanes[0].faults(label => label.figure == "Ana") == expected
