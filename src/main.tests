@@ -1,7 +1,7 @@
 // These tests run the real main on a simulated machine.
 import server/scenarios { CommandResult, read_file, run_command, write_file }
 import ./samples { saved_plan, saved_plan_names, saved_report }
-import ./viewer
+import ./viewer { Panel, View }
 
 const stairs: [u8] = embed "../examples/stairs.txt"
 const tiring: [u8] = embed "../examples/tiring.txt"
@@ -14,6 +14,13 @@ fn with_plan(plan: [u8], scene: fn()) {
     scene()
   })
 }
+
+fn saved_picture(file: Str = "bucket-chain.svg") -> View {
+  viewer.view(read_file(file) else panic("it was saved"))
+}
+
+// How many of its texts have these words in them.
+fn mentions(panel: Panel, words: Str) -> Int { panel.texts().count(text => text.contains(words)) }
 
 // The options that a saved report was made with.
 table options_for(name: Str) -> Str {
@@ -136,10 +143,11 @@ test "a mistake in the plan exits with 1, and a missing plan with 2" with scenar
 test "the picture has a lane for each row of the report" with scenarios {
   with_plan(stairs, () => {
     expect run_command("plan -o chain.svg").stdout.ends_with("Saved the picture as chain.svg\n")
-    svg = read_file("chain.svg") else panic("it was saved")
-    expect svg.count(" delivered in 10 min") == 3
-    expect svg.contains("Recommended: </tspan>Ben, Dev, Ana, Cleo<")
-      and svg.contains(">36 delivered")
+    lanes = saved_picture("chain.svg").lanes
+    expect lanes.map(lane => mentions(lane, " delivered in 10 min")) == [1, 1, 1]
+    heading = lanes[0].labels[0]
+    expect heading.lead == "Recommended: " and heading.text == "Recommended: Ben, Dev, Ana, Cleo"
+    expect lanes[0].texts().has("36 delivered in 10 min")
     expect read_file("bucket-chain.svg") is none
   })
 }
@@ -151,33 +159,35 @@ test "the trainer's own lineup gets a row and a lane, however it does" with scen
       .first_where(line => line.ends_with("your lineup"))
       .map(line => "{line}")
     expect row?.starts_with("Dev, Cleo, Ben, Ana ") == true
-    svg = read_file("bucket-chain.svg") else panic("it was saved")
-    expect svg.count(`class="lane"`) == 4 and svg.contains(">Dev, Cleo, Ben, Ana<")
+    lanes = saved_picture().lanes
+    expect lanes.size == 4 and lanes.any(lane => lane.texts().has("Dev, Cleo, Ben, Ana"))
   })
 }
 
 test "the picture gives each person's speeds, and shows an hour at most by default" with scenarios {
   with_plan(solo.replace("1 min", "61 min"), () => {
     expect run_command("plan").exit_code == 0
-    svg = read_file("bucket-chain.svg") else panic("it was saved")
-    expect svg.contains(">Ana</tspan> loaded 1 m/s, empty 2 m/s<")
-    expect svg.contains("The first 1 h is shown")
+    header = saved_picture().header
+    expect header.labels.any(
+      label => label.lead == "Ana" and label.text == "Ana loaded 1 m/s, empty 2 m/s"
+    )
+    expect mentions(header, "The first 1 h is shown") == 1
   })
 }
 
 test "--show shortens the picture, and not the contest" with scenarios {
   with_plan(stairs, () => {
     expect run_command("plan") == run_command("plan --show 2")
-    svg = read_file("bucket-chain.svg") else panic("it was saved")
-    expect svg.contains("The first 2 min is shown") and svg.contains(">36 delivered in 10 min")
+    view = saved_picture()
+    expect mentions(view.header, "The first 2 min is shown") == 1
+    expect view.lanes[0].texts().has("36 delivered in 10 min")
   })
 }
 
 test "-o, --speed and --show can be given together" with scenarios {
   with_plan(saved_plan("file_from_windows"), () => {
     expect run_command("plan -o class.svg --speed 10 --show 2").exit_code == 0
-    view = viewer.view(read_file("class.svg") else panic("it was saved"))
-    caption = view.header.labels.map(label => label.text).join(" ")
+    caption = saved_picture("class.svg").header.texts().join(" ")
     expect caption.contains("The first 2 min is shown at 10× speed.")
   })
 }
@@ -185,12 +195,12 @@ test "-o, --speed and --show can be given together" with scenarios {
 test "long names that begin alike keep their ends above the figures" with scenarios {
   with_plan(bunch(["Volunteer 1", "Volunteer 11"], "30 m", "1 min"), () => {
     expect run_command("plan").exit_code == 0
-    svg = read_file("bucket-chain.svg") else panic("it was saved")
-    labels = svg.lines().filter(line => line.contains(`stroke="none">`))
-    expect labels[0].ends_with(" 1</text>") and labels[1].ends_with(" 11</text>")
+    labels = saved_picture().lanes[0].figures()
+    expect labels[0].text.ends_with(" 1") and labels[1].text.ends_with(" 11")
   })
 }
 
+// This is about the file's own bytes, so it doesn't go through the viewer.
 test "a name can't become markup" with scenarios {
   with_plan(solo.replace("Ana", "<b>&"), () => {
     expect run_command("plan").exit_code == 0
@@ -216,9 +226,9 @@ test "the picture never overwrites the plan, and one that can't be saved exits w
 test "everything that moves shares one loop, whose length --speed sets" with scenarios {
   with_plan(stairs, () => {
     expect run_command("plan --speed 10").exit_code == 0
-    svg = read_file("bucket-chain.svg") else panic("it was saved")
-    expect svg.count(`class="worker"`) == 3 * 4
-    expect 0 < svg.count("keyTimes=") and svg.count("keyTimes=") == svg.count(`dur="65.000s"`)
+    view = saved_picture()
+    expect view.lanes.map(lane => lane.figures().size) == [4, 4, 4]
+    expect not view.loops.is_empty() and view.loops.all(seconds => seconds == 65.0)
     expect run_command("plan --speed 0").exit_code == 2
   })
 }
@@ -226,11 +236,9 @@ test "everything that moves shares one loop, whose length --speed sets" with sce
 test "the picture's counters end at the report's numbers" with scenarios {
   with_plan(stairs, () => {
     expect run_command("plan").stdout.contains("38 filled = 36 emptied + 2 being carried")
-    svg = read_file("bucket-chain.svg") else panic("it was saved")
-    counters = svg.split_text(`class="counter" transform="translate(0 `).list()[1..]
-    rows = counters.map(rest => -(rest.cut(')').0.to_int() else panic("it's a number")) / 20)
-    expect rows[..3] == [38, 36, 2]
-    expect (rows[4], rows[7]) == (30, 24)
+    counts = saved_picture().lanes.map(lane => lane.counts)
+    expect counts[0] == [38, 36, 2]
+    expect (counts[1][1], counts[2][1]) == (30, 24)
   })
 }
 
@@ -275,8 +283,8 @@ test "a lineup that had settled before a late change hasn't in the table or its 
   with_plan(concat([stairs, "change: 599 s, Ben, loaded 0.4 m/s, empty 1 m/s\n"]), () => {
     report = run_command("plan").stdout
     expect report.count("too few to tell") == 3 and not report.contains("%  settled")
-    svg = read_file("bucket-chain.svg") else panic("it was saved")
-    expect svg.count(">too few to tell, held up") == 3
+    expect saved_picture().lanes.map(lane => mentions(lane, "too few to tell, held up"))
+      == [1, 1, 1]
   })
 }
 
@@ -300,8 +308,7 @@ test "stations that deliver more only add their own sections to the report" with
 test "each stations line has a lane after the others, with the report's results" with scenarios {
   with_plan(tiring, () => {
     expect run_command("plan").exit_code == 0
-    svg = read_file("bucket-chain.svg") else panic("it was saved")
-    lanes = viewer.view(svg).lanes.map(lane => lane.labels[..5].map(label => label.text))
+    lanes = saved_picture().lanes.map(lane => lane.labels[..5].map(label => label.text))
     expect lanes.size == 5 and lanes[0][3] == "settled by 23:49, held up 0%"
     note = "the best lineup for these stations"
     expect lanes[3] == [
@@ -311,7 +318,7 @@ test "each stations line has a lane after the others, with the report's results"
       "92 delivered in 40 min",
       "held up 27%",
     ]
-    expect svg.contains(">113 delivered in 40 min<") and svg.contains(">held up 16%<")
+    expect lanes[4].has("113 delivered in 40 min") and lanes[4].has("held up 16%")
   })
 }
 
@@ -335,10 +342,9 @@ test "only stations that move someone from their starting place say so" with sce
     )
     expect report.contains("Stations at 5 m, 15 m\nBest")
 
-    svg = read_file("bucket-chain.svg") else panic("it was saved")
-    lanes = svg.split_text(`class="lane"`).list()
-    expect svg.count("starting places moved") == 1
-    expect lanes[lanes.size - 2].contains("starting places moved")
+    View { header, lanes, .. } = saved_picture()
+    expect ([header] + lanes).sum(panel => mentions(panel, "starting places moved")) == 1
+    expect mentions(lanes[lanes.size - 2], "starting places moved") == 1
 
     write_file("plan", plan.replace("stations:", "#"))
     expect run_command("plan").stdout.cut_text("Saved").0 == report.cut_text("Stations at").0
@@ -346,22 +352,21 @@ test "only stations that move someone from their starting place say so" with sce
 }
 
 test "with more than six people, each stations lane says the best of those tried" with scenarios {
-  (name, lanes) = each(("stations_seven_people", 1), ("stations_seven_scattered", 3))
+  (name, count) = each(("stations_seven_people", 1), ("stations_seven_scattered", 3))
   with_plan(saved_plan(name), () => {
     expect run_command("plan").exit_code == 0
-    svg = read_file("bucket-chain.svg") else panic("it was saved")
-    expect svg.count(">the best of those tried") == lanes and not svg.contains("the best lineup")
+    lanes = saved_picture().lanes
+    expect lanes.sum(lane => mentions(lane, "the best of those tried")) == count
+    expect lanes.all(lane => mentions(lane, "the best lineup") == 0)
   })
 }
 
 test "a crew that starts at one spot is drawn over 11 m, and the picture says why" with scenarios {
   with_plan(saved_plan("start_in_a_queue"), () => {
     expect run_command("plan --show 1").exit_code == 0
-    view = viewer.view(read_file("bucket-chain.svg") else panic("it was saved"))
-
-    // The route runs from 120 to 880.
-    figures = view.lanes[0].labels.filter(label => label.figure is not none)
-    expect (figures[0].moves[0].1, figures[11].moves[0].1) == (594.0, 880.0)
-    expect view.header.labels.any(label => label.text.contains("drawn side by side"))
+    view = saved_picture()
+    places = view.lanes[0].first_places()
+    expect (places[0], places[11]) == (594.0, viewer.route_right)
+    expect mentions(view.header, "drawn side by side") == 1
   })
 }
