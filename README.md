@@ -1,12 +1,43 @@
 # The self-balancing bucket chain
 
-In a bucket chain with no stations, everyone carries forward until relieved, and then walks back to
-take the next bucket from the person behind. In the right order, the handover points settle by
-themselves. This command tries several lineups for the same time, recommends the one that delivered
-most, and saves an animated SVG in which handover marks pile up along the route.
+This command helps a trainer show a class that a bucket chain can organize itself. Nobody has an assigned
+station. Everyone carries forward until relieved, and then walks back to take the next bucket from the
+person behind. If the people stand in the right order, the places where they hand over settle by themselves.
+
+You describe a route and a crew in a text file, which is called a plan. The command tries several orders,
+or lineups, for the same time, and recommends the one that delivered most. It also saves an animated SVG
+picture, in which handover marks pile up along the route.
+
+The main rules are proved: nobody passes anybody, no bucket is lost, and no lineup that was tried delivered
+more than the recommended one. The drawing and the wording of the report are only tested.
+[How sure it is](#how-sure-it-is) has the whole list.
+
+## Compare some lineups
+
+This plan is in examples/stairs.txt:
+
+```text
+# Four volunteers carry water from a tap, up a flight of stairs, to a tank.
+route: 30 m
+slow: stairs, 12 m to 16 m, 50%
+
+time: 10 min
+handover: 1 s
+fill: 2 s
+pour: 1.5 s
+
+person: Ana, loaded 1.1 m/s, empty 1.6 m/s
+person: Ben, loaded 0.5 m/s, empty 1.3 m/s
+person: Cleo, loaded 1.6 m/s, empty 1.9 m/s
+person: Dev, loaded 0.8 m/s, empty 1.5 m/s
+```
+
+Build the command and give it the plan, from the project's folder:
 
     stet build
     tmp/main examples/stairs.txt
+
+It prints this report:
 
 ```text
 4 people on 30 m for 10 min. Tried 24 lineups (every order).
@@ -28,25 +59,54 @@ Ana to Cleo  settled at 17.8 m by 6:11
 Saved the picture as bucket-chain.svg
 ```
 
-Open bucket-chain.svg in a browser. It has a lane for each row of that table, and for each
-`stations:` line.
+The table shows the recommended lineup, and the others that have a name. *Held up* is the share of the
+crew's time that's spent slowed or stopped by a neighbor, or waiting for one at a station. A handover point
+has *settled* when that pair keeps meeting at about the same place. *Still moving* covers both a point that
+swings forever and one that needs more time. The lines at the end say where each pair of the recommended
+lineup hands over.
+
+Open bucket-chain.svg in a browser to watch the run. It has a lane for each row of the table.
+
+### Before you show it to a class
+
+**Try a longer time before you trust "settled".** A short run can call a swing settled while it's still
+widening, and a longer time shows that. With this plan, fastest first is "settled by 0:39", but with
+`time: 20 min` it's "still moving".
+
+```text
+route: 100 m
+time: 7 min
+handover: 1 s
+fill: 2 s
+person: Ana, loaded 1.6 m/s, empty 1.2 m/s
+person: Ben, loaded 0.9 m/s, empty 1.1 m/s
+start: 0 m, 100 m
+```
+
+**Lower `--show` from about a dozen people,** or the picture plays jerkily. In headless Chromium, 12 people
+for 1 h played at 6 frames a second, and at about 25 with `--show 10`. With dozens of people, the file also
+runs to tens of megabytes.
+
+### Options
 
 | Option | What it does |
 |-|-|
 | `-o FILE` | Saves the picture there. With `/dev/stdout` it's printed, and the report goes to standard error. |
 | `--speed N` | Plays N times faster than life. The default is 6. |
-| `--show MINUTES` | Draws at most this much of the run. The default is 60. With dozens of people, lower it, or the file runs to tens of megabytes. |
+| `--show MINUTES` | Draws at most this much of the run. The default is 60. |
 | `--all` | Lists every lineup that was tried. |
 
-It exits with 1 for a mistake in the plan, 2 for a wrong option or a plan that can't be read, and 3 if
-it can't write its output.
+The command exits with 1 for a mistake in the plan, 2 for a wrong option or a plan that can't be read,
+and 3 if it can't write its output.
 
-## The plan
+## Write your own plan
+
+A plan needs a route, a time, a handover time and at least one person. This one has every kind of line:
 
 ```text
 route: 30 m                       # 1 m to 10000 m
 time: 10 min                      # how long each lineup works, in s, min or h, up to 24 h
-handover: 1 s
+handover: 1 s                     # it stops both people
 fill: 2 s                         # optional
 pour: 1.5 s                       # optional
 slow: stairs, 12 m to 16 m, 50%   # any number of these, with the share of speed that's kept
@@ -60,29 +120,7 @@ stations: 12 m                    # any number of these, each with a place for e
 start: 0 m, 20 m                  # optional: where each person starts, from the source
 ```
 
-It always tries the order that you entered, your own lineups, slowest first, fastest first, and *most
-burdened first*, which starts with whoever loses most time to carrying a bucket. With up to six people
-it also tries every other order. With more, it tries each swap of two neighbors in slowest first, and
-the report says that it's not every order.
-
-Lineups that delivered as many are ranked in three groups. First come those that settled in the last
-period. Next come those that are "too few to tell" there, but had settled in their latest period that
-could be judged, and then the rest. Within a group, the one held up least goes first, and then the first
-that was tried. "Still moving" covers both a point that swings forever and one that needs more time.
-
-*Held up* is the share of the crew's time that's spent slowed or stopped by a neighbor, or waiting for
-one at a station.
-
-**Some plans are slow.** A large crew, a long time on a short route, or dozens of stretches can take a
-minute or more, and no plan is refused for that. These were measured on four cores:
-
-| Plan | Takes |
-|-|-|
-| 100 people on 100 m for 1 h | 20 s, and the picture is 190 MB |
-| 6 people on 1 m for 24 h, with handovers of 0 s | 3 min |
-| 6 people on 200 m for 24 h, with 36 stretches | 2 min |
-
-## Tiring, and assigned stations
+## Show someone tiring, and compare assigned stations
 
 Stations only suit the crew that they were measured for, while the chain finds new points when someone
 tires. This is examples/tiring.txt, and its report:
@@ -143,6 +181,24 @@ From 20:00: 43 delivered, 129 an hour
 Saved the picture as bucket-chain.svg
 ```
 
+The picture gets one more lane for each `stations:` line.
+
+## The fine points
+
+### Which lineups are tried, and how they're ranked
+
+The command always tries the order that you entered, your own lineups, slowest first, fastest first, and
+*most burdened first*, which starts with whoever loses most time to carrying a bucket. With up to six
+people it also tries every other order. With more, it tries each swap of two neighbors in slowest first,
+and the report says that it's not every order.
+
+Lineups that delivered as many are ranked in three groups. First come those that settled in the last
+period, which is the whole run if nobody changes speed. Next come those that are "too few to tell" there,
+but had settled in their latest period that could be judged, and then the rest. Within a group, the one
+held up least goes first, and then the first that was tried.
+
+### Changes and stations
+
 A **change** gives someone new speeds from that moment, in every run. Its time is a whole number of
 seconds, above 0 and before the run's end, and one person can't change twice at one time. The changes
 cut the run into periods. The recommendation goes by the whole time, and "settled" in the table by the
@@ -164,7 +220,7 @@ That lineup is reported only if it delivers more with those stations than every 
 isn't in the table, or counted in the first line. The report and the lane then say "best of those tried",
 whichever wins, because another order may still deliver more.
 
-## Where people start
+### Where people start
 
 Everyone sets off from the source, unless a `start:` line scatters them. Add
 `start: 0 m, 10 m, 20 m, 30 m` to examples/stairs.txt and run it for 20 min, and the same handover points
@@ -189,7 +245,11 @@ whose place is outside it starts at its nearer end. That comparison is then not 
 lane says so, and its part of the report has a line such as
 `Starting places, moved into each person's leg: 0 m, 10 m, 17.8 m, 30 m`.
 
-## Where figures are drawn
+Without a `start:` line, a short run includes the time that it takes to spread out. With stations, everyone
+then starts at their leg's end nearer the source, which isn't pointed out, and waiting there for the first
+bucket counts as held up.
+
+### Where figures are drawn
 
 People take up no room on the route, but their figures do. Those at one spot are drawn side by side, and the
 marks show the true spots, as the top of every picture says.
@@ -203,13 +263,14 @@ With stations, the middle of each figure whose leg is at least a figure wide sta
 the whole crew can then still stand apart, in order, on the route. Otherwise, standing apart on the route comes
 first. Any lane with a narrower leg says "short legs can push figures past their posts".
 
-## The picture's labels
+### The picture's labels
 
 With up to 14 people, 12 stretches and 6 changes, and names of up to 50 columns, no text prints over
 other text or runs out of its lane or the picture. Larger plans are still drawn, and may be crowded.
 
 - Each lane's heading gives its whole lineup, on as many lines as that takes. The names go from left to
-  right as the figures stand, and each reads in its own direction, as Arabic and Hebrew need.
+  right as the figures stand, and each reads in its own direction, as Arabic and Hebrew need. The report
+  prints names as they were entered, so a terminal may reorder them.
 - Each stretch is named above a bracket that runs from its start to its end.
 - Each figure carries its name, raised on a pole if it would be in the way in a queue. A name of more
   than about 12 letters becomes a tag, such as #3, and the key at the top says who that is.
@@ -221,12 +282,25 @@ Fonts differ between viewers, so all text gets its room by one rule. A column is
 the font's size, or 0.75 for a digit, a space, one of `.,:'-/()` or a letter from a to z other than m
 and w. A Chinese character or an emoji is two columns.
 
+### Slow plans
+
+A large crew, a long time on a short route, or dozens of stretches can take a minute or more, and no plan
+is refused for that. These were measured on four cores:
+
+| Plan | Takes |
+|-|-|
+| 100 people on 100 m for 1 h | 20 s, and the picture is 190 MB |
+| 6 people on 1 m for 24 h, with handovers of 0 s | 3 min |
+| 6 people on 200 m for 24 h, with 36 stretches | 2 min |
+
 ## How sure it is
 
 The proofs start from the plan as it was read, and stop at the results that the report and the picture
 are made from. They don't say that the program finishes, or that anyone walks as fast as they could.
 
-**Proved,** of every run. The program works a run out in steps, each of one or more milliseconds.
+### What's proved
+
+The program works a run out in steps, each of one or more milliseconds. These rules are proved of every run:
 - Nobody passes anybody or leaves the route.
 - Nobody holds more than one bucket.
 - Buckets filled equal buckets emptied plus those being carried.
@@ -242,7 +316,7 @@ are made from. They don't say that the program finishes, or that anyone walks as
 - Time only counts as held up in a step that ends with two neighbors at the same spot, or with someone
   at a station.
 
-**Proved,** of the comparison:
+These are proved of the comparison:
 - Every lineup is the whole crew, once each. The order that you entered and your own lineups are among
   those tried.
 - Every lineup starts with empty hands at the places in the `start:` line, or at the source if there's no
@@ -263,36 +337,71 @@ are made from. They don't say that the program finishes, or that anyone walks as
 
 With more than six people, an order that wasn't tried may deliver more, especially with stations.
 
-**Proved,** of the figures' labels: each is given a height at which it's clear of the other labels and
-their poles, when the whole crew stands in one queue. Measuring the labels, drawing them at those heights
-and keeping the figures apart are only tested.
+One thing is proved of the picture. Each figure's label is given a height at which it's clear of the
+other labels and their poles, when the whole crew stands in one queue. Measuring the labels, drawing them
+at those heights and keeping the figures apart are only tested.
 
-**Only tested:**
-- That people keep up their full speed, slow down on a slow stretch and start and end each job on time,
-  and how long they're held up. Runs are compared with a separate model that takes one millisecond at a
-  time, with and without changes, stations and starting places, and with the balance points that theory
-  predicts.
-- That a run is exactly the same up to a change as it would be without it, and that a `stations:` line
-  leaves the rest of the report alone. Also the periods' hourly rates.
-- The formula for how burdened someone is, which the proof takes from the code. Also that any lineups
-  besides yours are tried (the named ones, and every order or the swaps), that each gets the right name,
-  and that the first tried wins a full tie.
-- How ties are ranked below the recommended lineup, and that a matched lineup gives each person the right
-  leg. Both are compared with separate models.
-- That the plan is read as it was written, judging what has settled, and the wording of the report.
-- The picture. For generated plans, each mark and chart dot is compared with the run's handovers, by
-  place, time and color. A script plays the saved file for one plan, and checks its figures, buckets,
-  counters, marks, axes and captions against each other and against the printed report.
-- The order in which names are seen. A script opens pictures in Chromium, with names that mix both
-  directions, digits and signs, and reads every text from left to right. It's the only test that uses a
-  browser, and is skipped if Chromium isn't installed.
-- That figures stay between their posts when there's room, for generated legs, and that the picture
-  explains queues and short legs.
-- That the picture can be read. For generated plans and for the largest within the limits, every text
-  is read back from the SVG, measured by the rule above and followed through the whole loop. So is each
-  stretch's bracket, each post and each change's line. Headings are compared with their lineups, and
-  tags and changes with the key.
-- That the picture lists the starting places, and that its figures set off from them.
+### What's only tested
 
-**Checked as the program runs:** the ranges of the plan's numbers, and any arithmetic and indexes that
-the compiler couldn't prove safe.
+**The plan and the report**
+- Tests check that a plan is read as it was written, and compare whole reports with saved ones.
+
+**How people move**
+- Runs are compared with a separate model that takes one millisecond at a time, with and without changes,
+  stations and starting places. That checks that people keep up their full speed, slow down on a slow
+  stretch and start and end each job on time, and how long they're held up.
+- Handover points are compared with those that theory predicts.
+- Tests check that a run is exactly the same up to a change as it would be without it.
+
+**Which lineups are tried**
+- Tests check that the named lineups are tried, along with every order or the swaps, and that each gets
+  the right name. They also check the formula for how burdened someone is, which the proof takes from the
+  code.
+- The lineup that's matched to a set of stations is compared with a separate model's.
+
+**How lineups are judged**
+- Tests check the judging of what has settled, and the periods' hourly rates.
+- The ranking of ties below the recommended lineup is compared with a separate model's, and tests check
+  that the first tried wins a full tie.
+- Tests check that a `stations:` line leaves the rest of the report alone.
+
+**Whether the picture shows the run**
+- For generated plans, each mark and chart dot is compared with the run's handovers, by place, time and
+  color.
+- A script plays the saved file for one plan, and checks its figures, buckets, counters, marks, axes and
+  captions against each other and against the printed report.
+- Tests check that the figures set off from their starting places, and for generated legs, that they stay
+  between their posts when there's room.
+
+**Whether the picture can be read**
+- For generated plans and for the largest within the limits, every text is read back from the SVG, measured
+  by the rule above and followed through the whole loop. So is each stretch's bracket, each post and each
+  change's line. Headings are compared with their lineups, and tags and changes with the key.
+- Tests check that the picture lists the starting places, and explains queues and short legs.
+- A script opens pictures in Chromium, with names that mix both directions, digits and signs, and reads
+  every text from left to right. It's the only test that uses a browser, and is skipped if Chromium isn't
+  installed.
+
+### What's checked as the program runs
+
+The ranges of the plan's numbers are checked on every run, and so are any arithmetic and indexes that the
+compiler couldn't prove safe.
+
+## Change the program
+
+NOTES.md has the rules that must always hold, and the smaller ones that this page leaves out. Check a change
+with `stet prove --thorough`, and then `stet test --thorough --scripts`.
+
+| To change | Start in src/ with |
+|-|-|
+| How a plan is read | plan_file.stet |
+| How people move | chain.stet, whose claims are spelled out in rules.stet |
+| Which lineups are tried, and how they're ranked | lineups.stet and contest.stet |
+| What a period is, or what has settled | periods.stet and settling.stet |
+| The report | report.stet |
+| The picture | picture.stet, which stacks header.stet and lane.stet |
+| Where a figure stands | placement.stet |
+
+Each plan in test/plans/ is tested against the report beside it. Tests read a picture back through
+src/viewer.tests. That reader, the spec functions and the tests' slow models are kept apart from the code
+that they check, however alike they look, so that one slip can't change both.
