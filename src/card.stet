@@ -21,10 +21,13 @@ const corner_gap = 16
 
 data Badge { text: Text, color: Text }
 
-table Kind    | badge: Badge? | border: Str {
-  recommended | Badge { text: "Recommended:", color: "#15803d" } | "#16a34a"
-  other       | none          | "#d5dde6"
-  stationed   | Badge { text: "With stations", color: "#1d4ed8" } | "#60a5fa"
+const recommended_badge = Badge { text: "Recommended:", color: "#15803d" }
+const stations_badge = Badge { text: "With stations", color: "#1d4ed8" }
+
+table Kind    | badge: Badge?     | border: Str {
+  recommended | recommended_badge | "#16a34a"
+  other       | none              | "#d5dde6"
+  stationed   | stations_badge    | "#60a5fa"
 }
 
 // One line of a heading. Only the first has a badge, which comes before its pieces.
